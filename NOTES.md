@@ -1,0 +1,23 @@
+# Notes
+
+## Open questions
+- **What does it mean to check an entry against the tag?** SPEC.md doesn't say. A tag marks a commit that already holds the entry, so an entry dated after its tag is refused, even by a second. A tag may be any amount later than its entry. A project that dates an entry ahead, for a planned release, and tags sooner is refused.
+- **Should one bad entry block every version?** Here it does. An unreadable, future or misplaced date anywhere in the changelog refuses the release, since its order can't be vouched for otherwise. Old changelogs often have such a slip, and their lookup then has to yield only the newer entries.
+- **What if there's no entry for the version?** The tag decides, and with no tag the newest file time does. File times differ between checkouts, so a packager may prefer to give none.
+
+## Rules that must always hold
+1. My timestamp is never later than the current time that I supplied.
+2. A date in the future is refused. It's never clamped, and never passed over for another source.
+3. A date means just what it says. If its zone is missing or has several meanings, it's refused.
+4. If my changelog's dates contradict its order, I get the first contradiction and no timestamp.
+5. My timestamp is the date of the source that the record names, and an entry that decides is my version's and isn't later than its tag.
+6. The same answers from the lookup give me the same result, and the lookup can't change my sources.
+
+## Other rules
+- Times are compared in whole seconds. A fraction is dropped first.
+- Entries with the same date are in order.
+- A weekday has to be a weekday's name, but isn't compared with the date. Real changelogs get it wrong, and it changes no timestamp.
+- A leap second (`23:59:60`) and `24:00:00` are refused.
+- A year has four digits. A date before 1970 gives a negative timestamp.
+- `-0000` is UTC, as RFC 5322 says.
+- `EST`, `PST` and the like are refused even in a mail date, where RFC 5322 gives them a meaning, since the writer may have meant another.

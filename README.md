@@ -1,0 +1,3 @@
+# sourcedate
+
+A Stet package that derives a release's fixed build timestamp from its changelog, its tag and its files' times.
