@@ -1,0 +1,131 @@
+// Turns the parts of a written date into seconds since the epoch.
+
+import time { DayNumber }
+import ./calendar { count_days, days_since_epoch, month_length }
+import ./digits { has_pair, pair, read_pair }
+import ./problem { DateProblem }
+import ./zones { is_ambiguous, is_zone, read_zone, seconds_east }
+
+// The parts of a date, as they were written. The zone is empty if there was none.
+pub data Fields { year: [u8], month: [u8], day: [u8], clock: [u8], zone: [u8] }
+
+// Returns the month that's named in English, in full or by three letters.
+pub table named_month(name: [u8]) -> Int? {
+  "Jan" or "January"   => 1
+  "Feb" or "February"  => 2
+  "Mar" or "March"     => 3
+  "Apr" or "April"     => 4
+  "May"                => 5
+  "Jun" or "June"      => 6
+  "Jul" or "July"      => 7
+  "Aug" or "August"    => 8
+  "Sep" or "September" => 9
+  "Oct" or "October"   => 10
+  "Nov" or "November"  => 11
+  "Dec" or "December"  => 12
+  else                 => none
+}
+
+// Whether the fields give a real day, a time of day and a zone with one meaning.
+pub spec fn Fields.is_valid(self) -> Bool {
+  is_year(@year)
+    and 1 <= month_number(@month) <= 12
+    and 1 <= day_number(@day) <= month_length(year_number(@year), month_number(@month))
+    and is_clock(@clock)
+    and is_zone(@zone)
+}
+
+// The instant that valid fields stand for, in seconds since the epoch.
+pub spec fn Fields.instant(self) -> Int {
+  86_400 * days_since_epoch(year_number(@year), month_number(@month), day_number(@day))
+    + clock_seconds(@clock)
+    - seconds_east(@zone)
+}
+
+pub fn Fields.read(self) -> Int {
+  claim succeeds == @is_valid()
+  claim if succeeds { result == @instant() }
+  claim if @zone.is_empty() { fails DateProblem.missing_zone }
+  claim if is_ambiguous(@zone) { fails DateProblem.ambiguous_zone }
+
+  east = read_zone(@zone)
+  days = read_day(@year, @month, @day) else fail DateProblem.no_such_date
+  clock = read_clock(@clock) else fail DateProblem.no_such_date
+  86_400 * days + clock - east
+}
+
+// A year has four digits, since the century of a shorter one would be a guess.
+spec fn is_year(year: [u8]) -> Bool { year.size == 4 and has_pair(year, 0) and has_pair(year, 2) }
+
+spec fn year_number(year: [u8]) -> Int { 100 * pair(year, 0) + pair(year, 2) }
+
+// A month is a name or two digits. Anything else is month 0.
+spec fn month_number(month: [u8]) -> Int {
+  if month.size == 2 { pair(month, 0) } else { named_month(month) else 0 }
+}
+
+// A day is one digit or two. Anything else is day 0.
+spec fn day_number(day: [u8]) -> Int {
+  if day.size == 1 and '0' <= day[0] <= '9' {
+    day[0] - 48
+  } else if day.size == 2 {
+    pair(day, 0)
+  } else {
+    0
+  }
+}
+
+// Returns the days since the epoch.
+fn read_day(year: [u8], month: [u8], day: [u8]) -> DayNumber? {
+  if year.size != 4 { return none }
+  century = try read_pair(year, 0)
+  year_of_century = try read_pair(year, 2)
+  month_of_year = try if month.size == 2 { read_pair(month, 0) } else { named_month(month) }
+  day_of_month = match day {
+    [digit] if digit.is_digit() => Int(digit - '0')
+    [_, _] => try read_pair(day, 0)
+    else => return none
+  }
+
+  count_days(100 * century + year_of_century, month_of_year, day_of_month)
+}
+
+// A time of day is hh:mm or hh:mm:ss, and the seconds may have a fraction.
+spec fn is_clock(clock: [u8]) -> Bool {
+  has_pair(clock, 0)
+    and has_pair(clock, 3)
+    and clock[2] == ':'
+    and pair(clock, 0) <= 23
+    and pair(clock, 3) <= 59
+    and (clock.size == 5 or (has_pair(clock, 6) and clock[5] == ':' and pair(clock, 6) <= 59))
+    and (clock.size <= 8
+      or (clock.size >= 10 and clock[8] == '.' and every c in clock[9..] { '0' <= c <= '9' }))
+}
+
+spec fn clock_seconds(clock: [u8]) -> Int {
+  3600 * pair(clock, 0) + 60 * pair(clock, 3) + pair(clock, 6)
+}
+
+// Returns the whole seconds since midnight.
+fn read_clock(clock: [u8]) -> Int? {
+  claim (result is not none) == is_clock(clock)
+  claim if result is some(seconds) { seconds == clock_seconds(clock) and 0 <= seconds < 86_400 }
+
+  hour = try read_pair(clock, 0)
+  minute = try read_pair(clock, 3)
+  if clock[2] != ':' { return none }
+
+  var second = 0
+  if clock.size > 5 {
+    if clock[5] != ':' { return none }
+    second = try read_pair(clock, 6)
+  }
+
+  if clock.size > 8 and not is_fraction(clock[8..]) { return none }
+  if hour > 23 or minute > 59 or second > 59 { return none }
+  3600 * hour + 60 * minute + second
+}
+
+fn is_fraction(text: [u8]) -> Bool {
+  text.size >= 2 and text[0] == '.' and text[1..].all(c => c.is_digit())
+}
