@@ -1,0 +1,48 @@
+fn fields_in(date: Str) -> Fields? { find_fields(date.bytes.words().list()) }
+
+test "every form of one instant is read alike" {
+  date = each(
+    "2027-01-07T08:30:00Z",
+    "2027-01-07t08:30:00z",
+    "2027-01-07T09:30+01",
+    "2027-01-07T03:30:00.250-05:00",
+    "2027-01-07 09:30:00+01:00",
+    "2027-01-07 09:30:00 +0100",
+    "2027-01-07 08:30 UTC",
+    "Thu, 07 Jan 2027 09:30:00 +0100",
+    "Thu,  7 January 2027 08:30:00 GMT",
+    "6 Jan 2027 22:30 -1000",
+    "Thu Jan 7 09:30:00 2027 +0100",
+    "Thu Jan  7 09:30:00 CET 2027",
+    "Thu Jan  7 05:30:00 -03 2027",
+    "Thu Jan  7 08:30:00 UTC 2027 - Ann Lee <ann@example.org>",
+  )
+
+  expect fields_in(date) is some(fields) and fields.read() == 1_799_310_600
+}
+
+test "a form without its zone has an empty one" {
+  date = each(
+    "2027-01-07T09:30:00",
+    "2027-01-07 09:30:00",
+    "Thu, 07 Jan 2027 09:30:00",
+    "Thu Jan 7 09:30:00 2027",
+  )
+
+  expect fields_in(date)?.zone == ""
+}
+
+test "words that could change a date's meaning aren't skipped" {
+  date = each(
+    "2027-01-07 09:30:00 UTC +2",
+    "Thu, 07 Jan 2027 09:30:00 GMT +0100",
+    "Thu, 07 Jan 2027 09:30:00 PM +0100",
+    "Thu Jan 7 09:30:00 2027 UTC +2",
+  )
+
+  expect fields_in(date) is none
+}
+
+test "a day and a month that could be swapped aren't read" {
+  expect fields_in(each("07 01 2027 09:30 +0100", "07/01/2027 09:30 +0100")) is none
+}
