@@ -1,5 +1,6 @@
 // Finds the fields among a date's words, in each of the forms that dates are written in.
 
+import time { Date }
 import ./fields { Fields, named_month }
 
 const clock_characters = ascii_set("0123456789:.")
@@ -12,7 +13,11 @@ table is_weekday(word: [u8]) -> Bool {
 
 // Whether the words write these fields in any of the forms.
 pub spec fn is_written(words: [[u8]], fields: Fields) -> Bool {
-  is_iso(words, fields) or is_mail(words, fields) or is_git(words, fields) or is_unix(words, fields)
+  fields.clock.has(':')
+    and (is_iso(words, fields)
+      or is_mail(words, fields)
+      or is_git(words, fields)
+      or is_unix(words, fields))
 }
 
 // 2027-01-07T09:30:00+01:00, which may have a space for the T, and then one before the zone.
@@ -66,7 +71,6 @@ spec fn starts_like_ctime(words: [[u8]], fields: Fields) -> Bool {
     and words[2] == fields.day
     and words[3] == fields.clock
     and named_month(fields.month) is not none
-    and fields.clock.has(':')
 }
 
 // Whether the zone is the last word, at `at`, or else is empty because the words stop there.
@@ -84,13 +88,16 @@ pub fn find_fields(words: [[u8]]) -> Fields? {
     if is_written(words, fields) { result == fields }
   }
 
-  match words {
+  found = try match words {
     [word] if word.size > 10 and word[10] is 'T' | 't' => joined_iso_fields(word[..10], word[11..])
     [date, time] => joined_iso_fields(date, time)
     [date, clock, zone] => iso_fields(date, clock, zone)
     [weekday, ..] if is_weekday(weekday) => mail_fields(words[1..]) else ctime_fields(words[1..])
     else => mail_fields(words)
   }
+
+  // After a day alone, an author's name would otherwise be taken for the time.
+  if found.clock.has(':') { found } else { none }
 }
 
 fn joined_iso_fields(date: [u8], time: [u8]) -> Fields? {
@@ -116,7 +123,7 @@ fn mail_fields(words: [[u8]]) -> Fields? {
 
 fn ctime_fields(words: [[u8]]) -> Fields? {
   [month, day, clock, ..] = words else return none
-  if named_month(month) is none or not clock.has(':') { return none }
+  if named_month(month) is none { return none }
   match words[3..] {
     [year] if is_numeric(year) => Fields { year, month, day, clock, zone: "" }
     [year, zone] if is_numeric(year) => Fields { year, month, day, clock, zone }
@@ -126,3 +133,22 @@ fn ctime_fields(words: [[u8]]) -> Fields? {
 }
 
 fn is_numeric(word: [u8]) -> Bool { word.first() is some(c) and c.is_digit() }
+
+// Whether the words give a day with no time or zone, perhaps followed by an author, as most GNU,
+// RPM and Markdown changelogs do. Such a day begins at a different instant in each zone.
+pub fn is_day_alone(words: [[u8]]) -> Bool {
+  day_size = match words {
+    [date, ..] if Date.parse(date) is not none => 1
+    [weekday, month, _, year, ..] if is_weekday(weekday) and is_month_and_year(month, year) => 4
+    [weekday, _, month, year, ..] if is_weekday(weekday) and is_month_and_year(month, year) => 4
+    [_, month, year, ..] if is_month_and_year(month, year) => 3
+    else => return false
+  }
+
+  next = words.get(day_size) else return true
+  not is_numeric(next) and words.any(word => word.has('@'))
+}
+
+fn is_month_and_year(month: [u8], year: [u8]) -> Bool {
+  named_month(month) is not none and year.size == 4 and is_numeric(year)
+}

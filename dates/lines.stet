@@ -1,0 +1,62 @@
+// Reads the date in a changelog's date line.
+
+import ./fields { Fields }
+import ./forms { find_fields, is_day_alone, is_written }
+import ./problem { DateProblem }
+import ./zones { is_ambiguous }
+
+// Whether the line writes a date with these fields.
+pub spec fn has_fields(line: [u8], fields: Fields) -> Bool {
+  words = line.word_list()
+  is_written(words[label_size(words)..], fields)
+}
+
+// How many words come before the date.
+spec fn label_size(words: [[u8]]) -> Int {
+  claim 0 <= result <= words.size
+
+  if words.size >= 1 and words[0] == "--" {
+    (words.find_last_where(word => word.ends_with(">")) else 0) + 1
+  } else if words.size >= 1 and (words[0] == "*" or words[0] == "Date:") {
+    1
+  } else if words.size >= 3 and words[0] == "##" and words[2] == "-" {
+    3
+  } else {
+    0
+  }
+}
+
+// Returns the line's date in seconds since the epoch.
+pub fn read_line(line: Str) -> Int fails DateProblem {
+  claim if succeeds {
+    any fields: Fields {
+      has_fields(line, fields) and fields.is_valid() and result == fields.instant()
+    }
+  }
+
+  claim every fields: Fields {
+    if has_fields(line, fields) {
+      succeeds == fields.is_valid()
+        and (if succeeds { result == fields.instant() })
+        and (if fields.zone.is_empty() { fails DateProblem.missing_zone })
+        and (if is_ambiguous(fields.zone) { fails DateProblem.ambiguous_zone })
+    }
+  }
+
+  words = line.bytes.words().list()
+  date = words[date_start(words)..]
+  if find_fields(date) is some(fields) { return fields.read() }
+  fail if is_day_alone(date) { DateProblem.missing_zone } else { DateProblem.unknown_form }
+}
+
+fn date_start(words: [[u8]]) -> Size {
+  claim result == label_size(words)
+
+  match words {
+    // Debian's trailer has the maintainer's name and address first.
+    ["--", ..] => (words.find_last_where(word => word.ends_with(">")) else 0) + 1
+    ["*" | "Date:", ..] => 1
+    ["##", _, "-", ..] => 3
+    else => 0
+  }
+}

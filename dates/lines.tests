@@ -1,0 +1,66 @@
+import time
+import zone
+
+test "a date is found after each kind of label" {
+  line = each(
+    " -- Ann Lee <ann@example.org>  Thu, 07 Jan 2027 09:30:00 +0100",
+    " -- Zoë <3 Lée> <zoe@example.org> Thu,  7 Jan 2027 09:30:00 +0100\r\n",
+    "* Thu Jan 07 09:30:00 CET 2027 Ann Lee <ann@example.org> - 1.2-1",
+    "Thu Jan  7 08:30:00 UTC 2027 - Ann Lee <ann@example.org>",
+    "Date:   Thu Jan 7 09:30:00 2027 +0100",
+    "## [1.2.0] - 2027-01-07T08:30:00Z",
+    "2027-01-07 09:30:00 +0100\n",
+  )
+
+  expect read_line(line) == 1_799_310_600
+}
+
+test "a line with no zone is refused" {
+  line = each(
+    "2027-01-07",
+    "7 Jan 2027",
+    "Thu, 07 Jan 2027",
+    "## [1.2.0] - 2027-01-07",
+    "2027-01-07  Ann Lee  <ann@example.org>",
+    "2027-01-07 Ann <ann@example.org>",
+    "2027-01-07  ann@example.org",
+    "* Thu Jan 07 2027 Ann Lee <ann@example.org> - 1.2-1",
+    " -- Ann Lee <ann@example.org>  Thu, 07 Jan 2027 09:30:00",
+  )
+
+  expect read_line(line) fails :missing_zone
+}
+
+test "a line with no date in a known form is refused" {
+  line = each("", "--", " -- Ann <ann@example.org>", "## [Unreleased]", "yesterday", "1799310600")
+  expect read_line(line) fails :unknown_form
+}
+
+expect read_line("Thu Jan  7 09:30:00 IST 2027") fails :ambiguous_zone
+expect read_line("Thu Jan  7 09:30:00 PM CET 2027") fails :unknown_zone
+expect read_line("Tue, 30 Feb 2027 09:30:00 +0100") fails :no_such_date
+
+test "a wrong weekday doesn't change the date" {
+  expect read_line("Mon, 07 Jan 2027 09:30:00 +0100") == 1_799_310_600
+}
+
+// From the year 1000 to the year 9998.
+type Instant = Int where -30_610_137_600 <= it <= 253_370_000_000
+type Minutes = Int where -1439 <= it <= 1439
+
+test "what strftime writes is read back" (seconds: Instant, minutes_east: Minutes) {
+  offset = zone.Offset { seconds: 60 * minutes_east, name: "" }
+  for pattern in [
+    "%FT%T%:z", "%F %T %z", "%a, %d %b %Y %T %z", "%a %b %e %T %Y %z", "%a %b %e %T %z %Y",
+  ] {
+    expect read_line(offset.format(pattern, Moment.from_seconds(seconds))) == seconds
+  }
+}
+
+test "a damaged timestamp that's accepted means what std says it does" {
+  var bytes = copy "2027-01-07T09:30:00+01:00".bytes
+  bytes[each(0..25)] = "0123469:-+.TZ ".bytes[each(0..14)]
+  line = bytes.into_text() else panic("every byte is ASCII")
+  seconds = read_line(line) catch _ { return }
+  expect time.parse(line)?.seconds() == seconds
+}
