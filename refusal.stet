@@ -1,0 +1,38 @@
+// Why a release gets no timestamp.
+
+import ./dates/problem { DateProblem }
+
+// Where a date came from. An entry is named by its index, which is 0 at the top of the changelog,
+// and by its version.
+pub type Origin = entry(Size, Text) | tag | file(Text)
+
+// A date in seconds since the epoch, and where it came from.
+pub data Dated { origin: Origin, seconds: Int }
+
+pub type Refusal =
+  | unreadable(Origin, DateProblem)
+  // The second entry is just below the first, but is dated later.
+  | out_of_order(Dated, Dated)
+
+Origin is Shown {
+  fn text(self) -> Text {
+    match self {
+      :entry(index, version) => "changelog entry {index + 1} ({version})"
+      :tag => "the tag"
+      :file(path) => "the file {path}"
+    }
+  }
+}
+
+Dated is Shown {
+  fn text(self) -> Text { "{@origin} at {@seconds}" }
+}
+
+Refusal is Shown {
+  fn text(self) -> Text {
+    match self {
+      :unreadable(origin, problem) => "can't use the date of {origin}: {problem}"
+      :out_of_order(above, below) => "{below} is later than {above}, which is above it"
+    }
+  }
+}
