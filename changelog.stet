@@ -1,15 +1,9 @@
 // Checks a changelog's dates, and picks a version's entry.
 
-import ./dates/lines { read_line }
-import ./refusal { Dated, Origin, Refusal }
+import ./dated { date_in, is_readable, read_dated, refuse_future }
+import ./refusal { Dated, Refusal }
 
 pub data Entry { version: Text, date_line: Text }
-
-pub spec fn is_readable(line: Str) -> Bool { read_line(line) succeeds }
-
-pub spec fn date_in(line: Str) -> Int {
-  read_line(line) catch _ { 0 }
-}
 
 // Whether the first `count` entries are readable, and none is later than any that's above it.
 pub spec fn is_in_order(entries: [Entry], count: Int) -> Bool {
@@ -67,7 +61,47 @@ pub fn read_dates(entries: [Entry]) -> List<Dated> fails Refusal {
   dates
 }
 
-pub fn read_dated(take origin: Origin, line: Str) -> Dated fails Refusal {
-  seconds = read_line(line) catch problem { fail Refusal.unreadable(origin, problem) }
-  Dated { origin, seconds }
+// Whether every date is readable and in order, and none is in the future.
+pub spec fn is_sound(entries: [Entry], now: Moment) -> Bool {
+  is_in_order(entries, entries.size)
+    and every entry in entries { date_in(entry.date_line) <= now.seconds() }
+}
+
+pub spec fn is_repeated(entries: [Entry], version: Str) -> Bool {
+  any second in 0..entries.size {
+    any first in 0..second {
+      entries[first].version == version and entries[second].version == version
+    }
+  }
+}
+
+// Checks the whole changelog, and returns the date of the version's entry if it has one.
+pub fn pick_entry(entries: [Entry], version: Str, now: Moment) -> Dated? fails Refusal {
+  claim succeeds == (is_sound(entries, now) and not is_repeated(entries, version))
+  claim if succeeds {
+    (result is none) == (every entry in entries { entry.version != version })
+  }
+
+  claim if succeeds {
+    every i, entry in entries {
+      if entry.version == version { result is some(picked) and is_entry(picked, entries, i) }
+    }
+  }
+
+  claim if read_dates(entries) fails refusal { fails refusal }
+  claim if is_in_order(entries, entries.size) and not is_sound(entries, now) {
+    fails :in_future(dated) and is_entry(dated, entries, 0)
+  }
+
+  dates = read_dates(entries)
+
+  // The entries are in order, so if any is in the future then the first is.
+  if dates.first() is some(newest) { refuse_future(newest, now) }
+
+  first = try entries.find_where(entry => entry.version == version)
+  if entries.find_last_where(entry => entry.version == version) is some(last) and last != first {
+    fail Refusal.repeated_version(dates[first].origin, dates[last].origin)
+  }
+
+  dates[first]
 }

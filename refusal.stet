@@ -11,8 +11,11 @@ pub data Dated { origin: Origin, seconds: Int }
 
 pub type Refusal =
   | unreadable(Origin, DateProblem)
+  | in_future(Dated)
   // The second entry is just below the first, but is dated later.
   | out_of_order(Dated, Dated)
+  // Both entries are for the release's version, so either could be meant.
+  | repeated_version(Origin, Origin)
 
 Origin is Shown {
   fn text(self) -> Text {
@@ -32,7 +35,9 @@ Refusal is Shown {
   fn text(self) -> Text {
     match self {
       :unreadable(origin, problem) => "can't use the date of {origin}: {problem}"
+      :in_future(dated) => "{dated} is in the future"
       :out_of_order(above, below) => "{below} is later than {above}, which is above it"
+      :repeated_version(first, second) => "{first} and {second} are both for this version"
     }
   }
 }
