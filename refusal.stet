@@ -16,6 +16,9 @@ pub type Refusal =
   | out_of_order(Dated, Dated)
   // Both entries are for the release's version, so either could be meant.
   | repeated_version(Origin, Origin)
+  // The release's entry is dated after the tag that should already hold it.
+  | later_than_tag(Dated, Dated)
+  | no_source
 
 Origin is Shown {
   fn text(self) -> Text {
@@ -38,6 +41,8 @@ Refusal is Shown {
       :in_future(dated) => "{dated} is in the future"
       :out_of_order(above, below) => "{below} is later than {above}, which is above it"
       :repeated_version(first, second) => "{first} and {second} are both for this version"
+      :later_than_tag(entry, tag) => "{entry} is later than {tag}"
+      :no_source => "no source has a date for this version"
     }
   }
 }

@@ -5,3 +5,53 @@ pub module
 must be proved
 must not panic
 must terminate
+
+import ./changelog { pick_entry }
+import ./dated { read_dated, refuse_future }
+import ./dates/problem
+import ./refusal
+import ./resolution
+
+pub type Entry = changelog.Entry
+pub type Resolution = resolution.Resolution
+pub type SetAside = resolution.SetAside
+pub type Origin = refusal.Origin
+pub type Dated = refusal.Dated
+pub type Refusal = refusal.Refusal
+pub type DateProblem = problem.DateProblem
+
+// Returns the timestamp of a release. The changelog's entry for `version` decides, and failing that
+// the tag. Each lookup is asked at most once, and if it fails, then so does this call.
+//
+// `entries` returns the changelog's entries from the top of the file, which is the newest first.
+// `tag_date` returns the date of the release's tag, or none if it has no tag.
+pub fn resolve<E>(
+  version: Str,
+  now: Moment,
+  entries: readonly fn() -> List<Entry> fails E,
+  tag_date: readonly fn() -> Text? fails E,
+) -> Resolution fails Refusal | E uses nothing {
+  claim if succeeds { Moment.from_seconds(result.seconds) <= now }
+
+  entry = pick_entry(entries(), version, now)
+  tag = read_tag(tag_date(), now)
+  match (entry, tag) {
+    (some(written), some(tagged)) => {
+      if written.seconds > tagged.seconds { fail Refusal.later_than_tag(written, tagged) }
+      decided(written, [:tag_agreed(tagged.seconds)])
+    }
+    (some(written), none) => decided(written, [:no_tag])
+    (none, some(tagged)) => decided(tagged, [:no_entry])
+    (none, none) => fail Refusal.no_source
+  }
+}
+
+fn read_tag(line: Text?, now: Moment) -> Dated? {
+  tag = read_dated(:tag, try line)
+  refuse_future(tag, now)
+  tag
+}
+
+fn decided(take by: Dated, take set_aside: List<SetAside>) -> Resolution {
+  Resolution { seconds: by.seconds, decided_by: by.origin, set_aside }
+}

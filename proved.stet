@@ -1,0 +1,58 @@
+// The rules of NOTES.md, proved of `resolve` for any answers that its lookups could give. The
+// package's users can't import this file.
+
+import ./changelog { is_in_order, is_repeated, is_sound, read_dates }
+import ./dated { date_in, is_readable }
+import ./sourcedate { Entry, Resolution, resolve }
+
+spec fn has_entry(entries: [Entry], version: Str) -> Bool {
+  any entry in entries { entry.version == version }
+}
+
+// Whether a tag's date is readable, isn't in the future, and isn't before the version's entry.
+spec fn is_good_tag(line: Str, entries: [Entry], version: Str, now: Moment) -> Bool {
+  is_readable(line) and date_in(line) <= now.seconds() and every entry in entries {
+    if entry.version == version { date_in(entry.date_line) <= date_in(line) }
+  }
+}
+
+pub fn resolve_answers(version: Str, now: Moment, entries: [Entry], tag: Text?) -> Resolution {
+  // A release gets a timestamp exactly when it has a date, and nothing is wrong with those it has.
+  claim succeeds
+    == (is_sound(entries, now)
+      and not is_repeated(entries, version)
+      and if tag is some(line) {
+        is_good_tag(line, entries, version, now)
+      } else {
+        has_entry(entries, version)
+      })
+
+  // Nothing is stamped later than now, or later than its tag.
+  claim if succeeds { result.seconds * 1_000_000 <= now.micros() }
+  claim if succeeds and tag is some(line) { result.seconds <= date_in(line) }
+
+  // A contradiction reaches the caller as `read_dates` reports it, whatever the other sources say.
+  claim if read_dates(entries) fails refusal { fails refusal }
+
+  // The record is true, and a source only decides if those above it have no date.
+  claim if succeeds {
+    match result.decided_by {
+      :entry(index, name) => index < entries.size
+        and name == version
+        and entries[index].version == version
+        and result.seconds == date_in(entries[index].date_line)
+        and if tag is some(line) {
+          result.set_aside is [:tag_agreed(seconds)] and seconds == date_in(line)
+        } else {
+          result.set_aside is [:no_tag]
+        }
+      :tag => not has_entry(entries, version)
+        and tag is some(line)
+        and result.seconds == date_in(line)
+        and result.set_aside is [:no_entry]
+      :file(_) => false
+    }
+  }
+
+  resolve(version, now, () => copy entries, () => tag)
+}

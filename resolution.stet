@@ -1,0 +1,35 @@
+// A release's timestamp, with the record of how it was chosen.
+
+import ./refusal { Origin }
+
+pub data Resolution {
+  // Seconds since the epoch, for SOURCE_DATE_EPOCH.
+  seconds: Int,
+  decided_by: Origin,
+  // The sources that didn't decide, from most trusted to least.
+  set_aside: List<SetAside>,
+}
+
+pub type SetAside =
+  | no_entry
+  | no_tag
+  // The tag has this date, in seconds since the epoch, which agrees with the entry that decided.
+  | tag_agreed(Int)
+
+Resolution is Shown {
+  fn text(self) -> Text {
+    var text = "{@seconds}, from {@decided_by}"
+    for source in @set_aside { text.add("; {source}") }
+    text
+  }
+}
+
+SetAside is Shown {
+  fn text(self) -> Text {
+    match self {
+      :no_entry => "the changelog has no entry for this version"
+      :no_tag => "there's no tag"
+      :tag_agreed(seconds) => "the tag at {seconds} agrees"
+    }
+  }
+}
