@@ -3,7 +3,8 @@
 
 import ./changelog { is_in_order, is_repeated, is_sound, read_dates }
 import ./dated { date_in, is_readable }
-import ./sourcedate { Entry, Resolution, resolve }
+import ./file_times { is_newest }
+import ./sourcedate { Dated, Entry, FileTime, Resolution, resolve }
 
 spec fn has_entry(entries: [Entry], version: Str) -> Bool {
   any entry in entries { entry.version == version }
@@ -16,7 +17,17 @@ spec fn is_good_tag(line: Str, entries: [Entry], version: Str, now: Moment) -> B
   }
 }
 
-pub fn resolve_answers(version: Str, now: Moment, entries: [Entry], tag: Text?) -> Resolution {
+spec fn are_good_files(files: [FileTime], now: Moment) -> Bool {
+  files.size > 0 and every file in files { file.modified.seconds() <= now.seconds() }
+}
+
+pub fn resolve_answers(
+  version: Str,
+  now: Moment,
+  entries: [Entry],
+  tag: Text?,
+  files: [FileTime],
+) -> Resolution {
   // A release gets a timestamp exactly when it has a date, and nothing is wrong with those it has.
   claim succeeds
     == (is_sound(entries, now)
@@ -24,7 +35,7 @@ pub fn resolve_answers(version: Str, now: Moment, entries: [Entry], tag: Text?) 
       and if tag is some(line) {
         is_good_tag(line, entries, version, now)
       } else {
-        has_entry(entries, version)
+        has_entry(entries, version) or are_good_files(files, now)
       })
 
   // Nothing is stamped later than now, or later than its tag.
@@ -42,17 +53,20 @@ pub fn resolve_answers(version: Str, now: Moment, entries: [Entry], tag: Text?) 
         and entries[index].version == version
         and result.seconds == date_in(entries[index].date_line)
         and if tag is some(line) {
-          result.set_aside is [:tag_agreed(seconds)] and seconds == date_in(line)
+          result.set_aside is [:tag_agreed(seconds), :files_not_needed] and seconds == date_in(line)
         } else {
-          result.set_aside is [:no_tag]
+          result.set_aside is [:no_tag, :files_not_needed]
         }
       :tag => not has_entry(entries, version)
         and tag is some(line)
         and result.seconds == date_in(line)
-        and result.set_aside is [:no_entry]
-      :file(_) => false
+        and result.set_aside is [:no_entry, :files_not_needed]
+      :file(_) => not has_entry(entries, version)
+        and tag is none
+        and is_newest(Dated { origin: result.decided_by, seconds: result.seconds }, files)
+        and result.set_aside is [:no_entry, :no_tag]
     }
   }
 
-  resolve(version, now, () => copy entries, () => tag)
+  resolve(version, now, () => copy entries, () => tag, () => copy files)
 }

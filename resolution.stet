@@ -15,6 +15,7 @@ pub type SetAside =
   | no_tag
   // The tag has this date, in seconds since the epoch, which agrees with the entry that decided.
   | tag_agreed(Int)
+  | files_not_needed
 
 Resolution is Shown {
   fn text(self) -> Text {
@@ -30,6 +31,7 @@ SetAside is Shown {
       :no_entry => "the changelog has no entry for this version"
       :no_tag => "there's no tag"
       :tag_agreed(seconds) => "the tag at {seconds} agrees"
+      :files_not_needed => "file times weren't needed"
     }
   }
 }

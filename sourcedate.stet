@@ -9,10 +9,12 @@ must terminate
 import ./changelog { pick_entry }
 import ./dated { read_dated, refuse_future }
 import ./dates/problem
+import ./file_times { newest_file }
 import ./refusal
 import ./resolution
 
 pub type Entry = changelog.Entry
+pub type FileTime = file_times.FileTime
 pub type Resolution = resolution.Resolution
 pub type SetAside = resolution.SetAside
 pub type Origin = refusal.Origin
@@ -20,16 +22,19 @@ pub type Dated = refusal.Dated
 pub type Refusal = refusal.Refusal
 pub type DateProblem = problem.DateProblem
 
-// Returns the timestamp of a release. The changelog's entry for `version` decides, and failing that
-// the tag. Each lookup is asked at most once, and if it fails, then so does this call.
+// Returns the timestamp of a release. The changelog's entry for `version` decides, failing that the
+// tag, and failing that the newest file. Each lookup is asked at most once, and if it fails, then
+// so does this call.
 //
 // `entries` returns the changelog's entries from the top of the file, which is the newest first.
 // `tag_date` returns the date of the release's tag, or none if it has no tag.
+// `files` returns the times of the tracked files, and is only asked if there's no entry and no tag.
 pub fn resolve<E>(
   version: Str,
   now: Moment,
   entries: readonly fn() -> List<Entry> fails E,
   tag_date: readonly fn() -> Text? fails E,
+  files: readonly fn() -> List<FileTime> fails E,
 ) -> Resolution fails Refusal | E uses nothing {
   claim if succeeds { Moment.from_seconds(result.seconds) <= now }
 
@@ -38,11 +43,14 @@ pub fn resolve<E>(
   match (entry, tag) {
     (some(written), some(tagged)) => {
       if written.seconds > tagged.seconds { fail Refusal.later_than_tag(written, tagged) }
-      decided(written, [:tag_agreed(tagged.seconds)])
+      decided(written, [:tag_agreed(tagged.seconds), :files_not_needed])
     }
-    (some(written), none) => decided(written, [:no_tag])
-    (none, some(tagged)) => decided(tagged, [:no_entry])
-    (none, none) => fail Refusal.no_source
+    (some(written), none) => decided(written, [:no_tag, :files_not_needed])
+    (none, some(tagged)) => decided(tagged, [:no_entry, :files_not_needed])
+    (none, none) => {
+      newest = newest_file(files(), now) else fail Refusal.no_source
+      decided(newest, [:no_entry, :no_tag])
+    }
   }
 }
 

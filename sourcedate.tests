@@ -7,18 +7,18 @@ const entries: List<Entry> = [
 ]
 
 fn with_tag(version: Str, tag: Text?) -> Resolution {
-  resolve(version, now, () => entries, () => tag)
+  resolve(version, now, () => entries, () => tag, () => [])
 }
 
 test "the version's entry decides, and the tag confirms it" {
   found = with_tag("1.1", "2027-01-01T00:05:00Z")
   expect found.seconds == new_year and found.decided_by == :entry(0, "1.1")
-  expect found.set_aside == [:tag_agreed(new_year + 300)]
+  expect found.set_aside == [:tag_agreed(new_year + 300), :files_not_needed]
 }
 
 test "an entry needs no tag" {
   found = with_tag("1.1", none)
-  expect found.seconds == new_year and found.set_aside == [:no_tag]
+  expect found.seconds == new_year and found.set_aside == [:no_tag, :files_not_needed]
 }
 
 test "an entry may be as late as its tag, but no later" {
@@ -30,7 +30,8 @@ test "an entry may be as late as its tag, but no later" {
 
 test "the tag decides if there's no entry" {
   found = with_tag("1.2", "2027-01-07T08:30:00Z")
-  expect found == Resolution { seconds: now.seconds(), decided_by: :tag, set_aside: [:no_entry] }
+  expect found.seconds == now.seconds() and found.decided_by == :tag
+  expect found.set_aside == [:no_entry, :files_not_needed]
 }
 
 test "a bad tag is refused, whether or not there's an entry" {
@@ -42,15 +43,80 @@ test "a bad tag is refused, whether or not there's an entry" {
 
 expect with_tag("1.2", none) fails :no_source
 
+fn with_files(files: [FileTime]) -> Resolution {
+  resolve("1.2", now, () => entries, () => none, () => copy files)
+}
+
+fn file(path: Str, age: Duration) -> FileTime { FileTime { path, modified: now - age } }
+
+test "the newest file decides if there's no entry and no tag" {
+  found =
+    with_files([file("old.c", 9h), file("new.c", 1.5s), file("twin.c", 1.5s), file("a.c", 1h)])
+  expect found.seconds == now.seconds() - 2 and found.decided_by == :file("new.c")
+  expect found.set_aside == [:no_entry, :no_tag]
+}
+
+test "a file in the future is refused, and an older one doesn't stand in" {
+  expect with_files([file("old.c", 9h), file("skewed.c", -1s)]) fails :in_future(Dated {
+    origin: :file("skewed.c"),
+    ..,
+  })
+}
+
 data NoChangelog {}
 data NoRepository {}
+data NoFiles {}
 
 test "a lookup's failure reaches the caller, and no other source is tried" {
+  tag = "2027-01-01T00:05:00Z"
+  files = [file("a.c", 1h)]
   expect resolve(
     "1.1",
     now,
     () => fail NoChangelog {},
-    () => "2027-01-01T00:05:00Z",
+    () => tag,
+    () => copy files,
   ) fails NoChangelog {}
-  expect resolve("1.1", now, () => entries, () => fail NoRepository {}) fails NoRepository {}
+  expect resolve(
+    "1.1",
+    now,
+    () => entries,
+    () => fail NoRepository {},
+    () => copy files,
+  ) fails NoRepository {}
+  expect resolve("1.2", now, () => entries, () => none, () => fail NoFiles {}) fails NoFiles {}
+}
+
+port Sources {
+  entries() readonly -> List<Entry>
+  tag_date() readonly -> Text?
+  files() readonly -> List<FileTime>
+}
+
+type FakeSources { tag: Text? = none }
+
+FakeSources is Sources {
+  fn entries(self) -> List<Entry> { entries }
+  fn tag_date(self) -> Text? { @tag }
+  fn files(self) -> List<FileTime> { [file("a.c", 1h)] }
+}
+
+test "each lookup is asked once, and the files only as a last resort"
+    with Sources = FakeSources {} {
+  version = each("1.1", "1.2")
+  Sources.tag = each(none, some("2027-01-01T00:05:00Z"))
+  _ = resolve(
+    version,
+    now,
+    () => Sources.entries(),
+    () => Sources.tag_date(),
+    () => Sources.files(),
+  )
+  expect Sources.entries.calls.size == 1 and Sources.tag_date.calls.size == 1
+  expect Sources.files.calls.size == if version == "1.2" and Sources.tag is none { 1 } else { 0 }
+}
+
+test "a refusal says what's wrong and where" {
+  message = "{with_tag("1.1", "2026-12-31T23:59:59Z")}" catch refusal { "{refusal}" }
+  expect message == "changelog entry 1 (1.1) at 1798761600 is later than the tag at 1798761599"
 }
