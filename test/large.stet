@@ -1,0 +1,25 @@
+// Resolves a changelog and a file list that are each far larger than any real one.
+
+import sourcedate { Entry, FileTime }
+import time
+
+const count = 1_000_000
+
+fn main() -> u8 {
+  now = Moment.from_seconds(1_799_310_600)
+  entries = List.filled_by(count, i => Entry {
+    version: "{count - i}",
+    date_line: time.format(now - 1m * i),
+  })
+
+  files = List.filled_by(count, i => FileTime { path: "{i}.c", modified: now - 1s * (count - i) })
+
+  oldest = sourcedate.resolve("1", now, () => entries, () => none, () => files)
+  unlisted = sourcedate.resolve("0", now, () => entries, () => none, () => files)
+  Console.print("{oldest}\n{unlisted}")
+  if oldest.seconds == now.seconds() - 60 * (count - 1) and unlisted.seconds == now.seconds() - 1 {
+    0
+  } else {
+    1
+  }
+}
