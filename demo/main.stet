@@ -37,9 +37,10 @@ fn debian_entries(changelog: Str) -> List<Entry> {
 }
 
 fn heading_version(line: Str) -> Str? {
-  (name, rest) = line.cut(' ')
+  if (try line.get(0)).is_space() { return none }
+  (_, rest) = line.cut(' ')
   (version, suites) = (try rest?.strip_prefix("(")).cut(')')
-  if not name.is_blank() and (try suites).has(';') { version } else { none }
+  if (try suites).has(';') { version } else { none }
 }
 
 fn file_time(file: cli.File) -> FileTime {

@@ -15,3 +15,8 @@ test "a trailer with no heading doesn't replace the date above it" {
   entries = debian_entries(sample.replace("tern (1.0-1)", "tern 1.0-1"))
   expect entries.size == 2 and entries[0] == debian_entries(sample)[0]
 }
+
+test "an indented line isn't a heading" {
+  entries = debian_entries(sample.replace("  * Initial release.", "\tcall (twice) at exit;"))
+  expect entries == debian_entries(sample)
+}
