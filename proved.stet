@@ -70,3 +70,20 @@ pub fn resolve_answers(
 
   resolve(version, now, () => copy entries, () => tag, () => copy files)
 }
+
+// Two builders of a release never get different timestamps, however far apart their clocks are. And
+// what resolves today still does tomorrow.
+pub proof fn builders_agree(
+  version: Str,
+  earlier: Moment,
+  later: Moment,
+  entries: [Entry],
+  tag: Text?,
+  files: [FileTime],
+) {
+  require earlier <= later
+
+  claim if resolve_answers(version, earlier, entries, tag, files) returns first {
+    resolve_answers(version, later, entries, tag, files).seconds == first.seconds
+  }
+}
