@@ -1,3 +1,81 @@
 # sourcedate
 
-A Stet package that derives a release's fixed build timestamp from its changelog, its tag and its files' times.
+A Stet package that derives a release's fixed build timestamp, for `SOURCE_DATE_EPOCH`, from its changelog, its tag and its files' times. It reads no file and no clock itself. Add it to a program with `stet add PATH/TO/THIS/FOLDER acme/sourcedate`, under any scope you like.
+
+```stet
+import acme/sourcedate { Entry }
+
+fn main() {
+  resolution = sourcedate.resolve(
+    "1.1",
+    Clock.now(),
+    entries: () => [
+      Entry { version: "1.1", date_line: " -- Ann <ann@example.org>  Mon, 02 Nov 2026 09:30:00 +0100" },
+      Entry { version: "1.0", date_line: "2026-06-01T12:00:00Z" },
+    ],
+    tag_date: () => "2026-11-02 10:00:00 +0100",
+    files: () => [],
+  )
+
+  Console.print("SOURCE_DATE_EPOCH={resolution.seconds}")  // 1793608200
+}
+```
+
+## The lookups
+Each is a `readonly fn`, so it may read files but can't change them. Each is asked at most once, and its own failure passes through to you. The first of these that has a date decides.
+
+| Lookup | What it returns |
+|-|-|
+| `entries` | An `Entry { version, date_line }` for each changelog entry, newest first. Leave out an "Unreleased" section. Versions are matched exactly, so `v1.1` isn't `1.1`. |
+| `tag_date` | The date of the release's tag as text, or `none` if there's no tag. |
+| `files` | A `FileTime { path, modified }` for each tracked file, of which the newest decides. It's only asked if there's no entry and no tag. File times differ between checkouts, so return `[]` to rule them out. |
+
+The result has the `seconds`, the entry, tag or file that it was `decided_by`, and a `set_aside` list that says what became of the other two sources. It prints as one line, for a build's log.
+
+## Refusals
+`resolve` fails with a `Refusal`, which prints as a message. It checks the changelog from the top, then whether it's in the future, then the version's entry, and then the tag.
+
+| Case | When |
+|-|-|
+| `:unreadable(origin, problem)` | An entry's or the tag's date has a `:missing_zone`, an `:ambiguous_zone` or an `:unknown_zone`, or is in an `:unknown_form`, or there's `:no_such_date`. |
+| `:out_of_order(above, below)` | An entry is dated later than the one above it. |
+| `:in_future(dated)` | Any entry, the tag, or the file that would decide is later than the current time. |
+| `:repeated_version(first, second)` | The version has more than one entry. |
+| `:later_than_tag(entry, tag)` | The version's entry is dated after its tag. |
+| `:no_source` | There's no entry, no tag and no file. |
+
+## Date lines
+| Form | Examples |
+|-|-|
+| ISO 8601 | `2027-01-07T09:30:00+01:00`, `2027-01-07 09:30:00 +0100` |
+| Mail | `Thu, 07 Jan 2027 09:30:00 +0100`, `7 January 2027 09:30 CET` |
+| git | `Thu Jan 7 09:30:00 2027 +0100` |
+| Unix `date`, where the rest of the line is ignored | `Thu Jan  7 08:30:00 UTC 2027 - Ann <ann@example.org>` |
+
+A date may come after Debian's ` -- Name <address>`, RPM's `*`, git's `Date:` or a Markdown heading's `## [1.2.0] -`. Seconds are optional, and may have a fraction.
+
+A zone is an offset (`+01`, `+0100`, `+01:00`) or an abbreviation with one meaning, such as `Z`, `UTC`, `GMT`, `CET` or `JST`. `EST`, `CST`, `PST`, `IST` and `BST` each have several, and dates/zones.stet has both lists. A day alone, such as `2027-01-07`, has no zone and is refused.
+
+## Demo
+demo/main.stet has lookups that read a Debian changelog and real files' times.
+
+    stet build demo/main.stet -o tmp/demo
+    tmp/demo 1.1-1 demo/changelog --tag-date 2026-11-02T10:00:00+01:00
+
+## What's proved
+For any answers that the lookups give (proved.stet, and the claims beside the code):
+- The timestamp is never later than the current time, or than the tag. Two builders whose clocks differ never get different timestamps.
+- An entry or a tag in the future gives no timestamp, and nor does a file in the future when files are asked for.
+- If the changelog's dates contradict its order there's no timestamp, and the first contradiction is reported, unless an unreadable date comes before it.
+- A date line is accepted exactly when it's in one of the forms, with a real day, time and zone. It then has one reading, and gives that instant. A date and time with no zone, or with one that's listed as ambiguous, is refused for that reason.
+- The timestamp is the date of the source that the record names, a source only decides if those before it have no date, and the record of the others is true.
+- A release is only refused if one of the cases in the table of refusals applies.
+- The package's own code never panics, and always ends.
+
+The compiler checks that the lookups can't write and that the package uses no port, so the same answers and the same current time give the same result.
+
+## What's only tested
+- The tables of month names, weekday names and zone abbreviations, which the proofs take as given. Each accepted abbreviation that the tz database uses is compared with it from 1970 on.
+- Which case is reported for the other refusals, such as for a bad tag or a day alone, and the messages' wording.
+- That each lookup is asked at most once, and that its failure reaches the caller.
+- The demo.

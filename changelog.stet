@@ -3,6 +3,7 @@
 import ./dated { date_in, is_readable, read_dated, refuse_future }
 import ./refusal { Dated, Refusal }
 
+// The date line is as the changelog has it. README.md lists the forms that it may have.
 pub data Entry { version: Text, date_line: Text }
 
 // Whether the first `count` entries are readable, and none is later than any that's above it.
