@@ -36,6 +36,6 @@ pub fn count_days(year: Int, month: Int, day: Int) -> time.DayNumber? {
   claim if result is some(days) { days == days_since_epoch(year, month, day) }
 
   date = try Date.of(year, month, day)
-  prove date.day_number() == days_since_epoch(year, month, day) by { cases date.month }
+  prove date.day_number() == days_since_epoch(year, month, day)
   date.day_number()
 }
