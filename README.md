@@ -63,7 +63,7 @@ demo/main.stet has lookups that read a Debian changelog and real files' times.
     tmp/demo 1.1-1 demo/changelog --tag-date 2026-11-02T10:00:00+01:00
 
 ## What's proved
-For any answers that the lookups give (proved.stet, and the claims beside the code):
+For any answers that the lookups give, and with dates cut to whole seconds (proved.stet, and the claims beside the code):
 - The timestamp is never later than the current time, or than the tag. Two builders whose clocks differ never get different timestamps.
 - An entry or a tag in the future gives no timestamp, and nor does a file in the future when files are asked for.
 - If the changelog's dates contradict its order there's no timestamp, and the first contradiction is reported, unless an unreadable date comes before it.
