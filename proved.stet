@@ -1,6 +1,9 @@
 // The rules of NOTES.md, proved of `resolve` for any answers that its lookups could give. The
 // package's users can't import this file.
 
+// The line in sourcedate.stet only covers what that file imports, which leaves this one out.
+must be proved
+
 import ./changelog { is_in_order, is_repeated, is_sound, read_dates }
 import ./dated { date_in, is_readable }
 import ./file_times { is_newest }
