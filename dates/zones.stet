@@ -52,7 +52,18 @@ spec fn offset_minutes(zone: [u8]) -> Int {
 
 pub spec fn is_zone(zone: [u8]) -> Bool { is_offset(zone) or meaning_of(zone) is :minutes_east(_) }
 
-pub spec fn is_ambiguous(zone: [u8]) -> Bool { meaning_of(zone) is :several }
+// These two lists repeat the names in `meaning_of` on purpose, so that a slip there fails a proof.
+pub spec fn is_ambiguous(zone: [u8]) -> Bool {
+  zone is "ADT" | "AMT" | "AST" | "BST" | "CDT" | "CST" | "ECT" | "EDT" | "EST"
+    or zone is "GST" | "IST" | "KST" | "MSK" | "MST" | "PDT" | "PST" | "SST" | "WST"
+}
+
+// zones.tests checks the offset of each of these, so none can be added without evidence.
+const accepted_abbreviations: [Str; 32] = [
+  "ACDT", "ACST", "AEDT", "AEST", "AKDT", "AKST", "AWST", "CAT", "CEST", "CET", "EAT", "EEST",
+  "EET", "GMT", "HKT", "HST", "JST", "MDT", "MEST", "MET", "NZDT", "NZST", "PKT", "SAST", "UT",
+  "UTC", "WAT", "WEST", "WET", "WIB", "Z", "z",
+]
 
 // How many seconds the zone's clocks are ahead of UTC.
 pub spec fn seconds_east(zone: [u8]) -> Int {
@@ -70,7 +81,8 @@ pub fn read_zone(zone: [u8]) -> Int {
   claim succeeds == is_zone(zone)
   claim if succeeds { result == seconds_east(zone) and -86_400 < result < 86_400 }
   claim if zone.is_empty() { fails DateProblem.missing_zone }
-  claim if is_ambiguous(zone) { fails DateProblem.ambiguous_zone }
+  claim is_ambiguous(zone) == fails DateProblem.ambiguous_zone
+  claim succeeds == (is_offset(zone) or any name in accepted_abbreviations { name.bytes == zone })
 
   if zone.is_empty() { fail DateProblem.missing_zone }
   match meaning_of(zone) {

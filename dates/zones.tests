@@ -12,26 +12,38 @@ test "an offset that's malformed or out of range is refused" {
 }
 
 test "an abbreviation with several meanings is refused" {
-  zone = each("EST", "EDT", "CST", "CDT", "MST", "PST", "PDT", "IST", "BST", "AST", "MSK", "KST")
-  expect read_zone(zone) fails :ambiguous_zone
+  for zone in "ADT AMT AST BST CDT CST ECT EDT EST GST IST KST MSK MST PDT PST SST WST".words() {
+    expect read_zone(zone) fails :ambiguous_zone
+  }
 }
 
-test "an abbreviation has the offset that it has had everywhere since 1970" {
-  var accepted = Set<Text>()
+// Each abbreviation in the tz database, with the offsets that it has stood for since 1970.
+fn offsets_in_use() -> Map<Text, Set<Int>> {
+  var offsets = Map<Text, Set<Int>>()
   for name in tzdata.names() {
     place = tzdata.load(name) else panic("the database lists this name")
     var at = Moment.epoch()
     while at.seconds() < 2_000_000_000 {
       offset = place.offset_at(at)
-      if meaning_of(offset.name) is :minutes_east(_) {
-        expect read_zone(offset.name) == offset.seconds
-        accepted.add(offset.name)
-      }
-
+      offsets.get_or_insert(offset.name, Set()).add(offset.seconds)
       at = place.next_change(at) else break
     }
   }
 
-  // That's all of the table but Z, z and UT.
-  expect accepted.size == 29
+  offsets
+}
+
+test "an abbreviation has the offset that it has had everywhere since 1970" {
+  in_use = offsets_in_use()
+  for name in accepted_abbreviations {
+    // The database doesn't use these three names of UTC, which are tested above.
+    if name is "Z" | "z" | "UT" { continue }
+    expect in_use.get(name)?.keys() == [read_zone(name)]
+  }
+}
+
+test "an abbreviation that the tz database gives two offsets is refused as ambiguous" {
+  for name, offsets in offsets_in_use() {
+    if offsets.size > 1 { expect read_zone(name) fails :ambiguous_zone }
+  }
 }
