@@ -1,6 +1,6 @@
 // Turns the parts of a written date into seconds since the epoch.
 
-import time { DayNumber }
+import time { DayNumber, month_names }
 import ./calendar { count_days, days_since_epoch, month_length }
 import ./digits { has_pair, pair, read_pair }
 import ./problem { DateProblem }
@@ -24,6 +24,15 @@ pub table named_month(name: [u8]) -> Int? {
   "Nov" or "November"  => 11
   "Dec" or "December"  => 12
   else                 => none
+}
+
+// The table agrees with std's names, and has no others. The claims about dates all rely on it.
+pub proof fn months_are_named_as_in_std(name: [u8]) {
+  claim every index, month in month_names {
+    (named_month(name) == index + 1) == (name == month.bytes or name == month.bytes[..3])
+  }
+
+  claim if named_month(name) is some(number) { 1 <= number <= 12 }
 }
 
 // Whether the fields give a real day, a time of day and a zone with one meaning.

@@ -46,3 +46,16 @@ test "words that could change a date's meaning aren't skipped" {
 test "a day and a month that could be swapped aren't read" {
   expect fields_in(each("07 01 2027 09:30 +0100", "07/01/2027 09:30 +0100")) is none
 }
+
+test "only a weekday's name may come before the day" {
+  comma = each("", ",")
+  for day in ["Mon", "Tue", "Wed", "Thu", "Fri", "Sat", "Sun"] {
+    expect fields_in("{day}{comma} 07 Jan 2027 09:30 +0100") is not none
+    expect fields_in("{day}{comma} Jan 7 09:30 2027 +0100") is not none
+  }
+
+  for word in ["Thr", "Jan", "before", "CET", "+0100", "1"] {
+    expect fields_in("{word}{comma} 07 Jan 2027 09:30 +0100") is none
+    expect fields_in("{word}{comma} Jan 7 09:30 2027 +0100") is none
+  }
+}
