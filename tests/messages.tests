@@ -1,0 +1,87 @@
+// What a packager reads in the build's log. Each message comes from `resolve`, and no two sources
+// share a name or a date, so a message that mixes them up fails.
+
+import sourcedate { Entry, FileTime }
+
+const now = Moment.from_seconds(500)
+
+// A date that's this many seconds after the epoch.
+fn at(seconds: u16) -> Text { "{Moment.from_seconds(seconds)}" }
+
+fn entry(version: Str, date_line: Str) -> Entry { Entry { version, date_line } }
+
+fn file(path: Str, seconds: u16) -> FileTime {
+  FileTime { path, modified: Moment.from_seconds(seconds) }
+}
+
+// What's printed for a build of version 2.0.
+fn message(entries: [Entry] = [], tag: Text? = none, files: [FileTime] = []) -> Text {
+  resolution = sourcedate.resolve(
+    "2.0",
+    now,
+    () => copy entries,
+    () => tag,
+    () => copy files,
+  ) catch refusal {
+    return "{refusal}"
+  }
+
+  "{resolution}"
+}
+
+test "a timestamp says which source decided, and what became of the others" {
+  entries = [entry("3.0", at(300)), entry("2.0", at(200))]
+  files = [file("old.c", 10), file("new.c", 20)]
+  expect message(entries, at(250), files)
+    == "200, from changelog entry 2 (2.0); the tag at 250 agrees; file times weren't needed"
+  expect message(entries, none, files)
+    == "200, from changelog entry 2 (2.0); there's no tag; file times weren't needed"
+  expect message([], at(250), files)
+    == "250, from the tag; the changelog has no entry for this version; file times weren't needed"
+  expect message([], none, files)
+    == "20, from the file new.c; the changelog has no entry for this version; there's no tag"
+}
+
+test "a contradiction says which entry is later, and which is above" {
+  expect message([entry("3.0", at(300)), entry("2.0", at(100)), entry("1.0", at(200))])
+    == "changelog entry 3 (1.0) at 200 is later than changelog entry 2 (2.0) at 100, which is above it"
+}
+
+test "a date in the future is named with its source" {
+  expect message([entry("3.0", at(501)), entry("2.0", at(200))])
+    == "changelog entry 1 (3.0) at 501 is in the future"
+  expect message([entry("2.0", at(200))], at(502)) == "the tag at 502 is in the future"
+  expect message(files: [file("old.c", 10), file("skewed.c", 503)])
+    == "the file skewed.c at 503 is in the future"
+}
+
+test "a repeated version names its first entry and its last" {
+  entries = ["3.0", "2.0", "2.0", "2.0", "1.0"].map(version => entry(version, at(200)))
+  expect message(entries)
+    == "changelog entry 2 (2.0) and changelog entry 4 (2.0) are both for this version"
+}
+
+test "an entry that's later than its tag is named with both dates" {
+  expect message([entry("3.0", at(300)), entry("2.0", at(200))], at(199))
+    == "changelog entry 2 (2.0) at 200 is later than the tag at 199"
+}
+
+expect message([entry("1.0", at(100))]) == "no source has a date for this version"
+
+test "a date that can't be used is named with its source and its problem" {
+  (line, problem) = each(
+    ("yesterday", "it isn't in a known form"),
+    ("1970-02-30 00:00 UTC", "there's no such day or time"),
+    ("1970-01-01 00:00", "it has no time zone"),
+    ("1970-01-01", "it has no time zone"),
+    (
+      "1970-01-01 00:00 ECT",
+      "its zone has more than one meaning, so write an offset such as +0100",
+    ),
+    ("1970-01-01 00:00 XYZ", "its zone isn't known, so write an offset such as +0100"),
+  )
+
+  expect message([entry("2.0", at(200)), entry("1.0", line)])
+    == "can't use the date of changelog entry 2 (1.0): {problem}"
+  expect message([entry("2.0", at(200))], line) == "can't use the date of the tag: {problem}"
+}
