@@ -51,11 +51,23 @@ pub spec fn Fields.instant(self) -> Int {
     - seconds_east(@zone)
 }
 
+// Whether this is what's wrong with the fields. If the zone is bad, the rest isn't looked at.
+pub spec fn Fields.has_problem(self, problem: DateProblem) -> Bool {
+  match problem {
+    :missing_zone => @zone.is_empty()
+    :ambiguous_zone => is_ambiguous(@zone)
+    :unknown_zone => not is_zone(@zone) and not @zone.is_empty() and not is_ambiguous(@zone)
+    :no_such_date => is_zone(@zone) and not @is_valid()
+    :unknown_form => false
+  }
+}
+
 pub fn Fields.read(self) -> Int {
   claim succeeds == @is_valid()
   claim if succeeds { result == @instant() }
   claim if @zone.is_empty() { fails DateProblem.missing_zone }
   claim if is_ambiguous(@zone) { fails DateProblem.ambiguous_zone }
+  claim if fails problem { @has_problem(problem) }
 
   east = read_zone(@zone)
   days = read_day(@year, @month, @day) else fail DateProblem.no_such_date

@@ -11,6 +11,18 @@ pub spec fn has_fields(line: [u8], fields: Fields) -> Bool {
   is_written(words[label_size(words)..], fields)
 }
 
+// Whether this is what's wrong with the line. One that's in none of the forms may give a day alone,
+// which has no zone. Telling that from an unknown form is only tested.
+pub spec fn has_problem(line: [u8], problem: DateProblem) -> Bool {
+  if any fields: Fields { has_fields(line, fields) } {
+    every fields: Fields {
+      if has_fields(line, fields) { fields.has_problem(problem) }
+    }
+  } else {
+    problem is :unknown_form | :missing_zone
+  }
+}
+
 // How many words come before the date.
 spec fn label_size(words: [[u8]]) -> Int {
   claim 0 <= result <= words.size
@@ -42,6 +54,8 @@ pub fn read_line(line: Str) -> Int fails DateProblem {
         and (if is_ambiguous(fields.zone) { fails DateProblem.ambiguous_zone })
     }
   }
+
+  claim if fails problem { has_problem(line, problem) }
 
   words = line.bytes.words().list()
   date = words[date_start(words)..]

@@ -40,6 +40,13 @@ expect read_line("Thu Jan  7 09:30:00 IST 2027") fails :ambiguous_zone
 expect read_line("Thu Jan  7 09:30:00 PM CET 2027") fails :unknown_zone
 expect read_line("Tue, 30 Feb 2027 09:30:00 +0100") fails :no_such_date
 
+test "a day isn't said to lack a zone if a time follows it" {
+  line = each("2027-01-07 09:30 +0100 Ann <ann@example.org>", "7 Jan 2027 at 09:30 +0100")
+  expect read_line(line) fails :unknown_form
+}
+
+expect read_line("Thu Jan 7") fails :unknown_form
+
 test "a wrong weekday doesn't change the date" {
   expect read_line("Mon, 07 Jan 2027 09:30:00 +0100") == 1_799_310_600
 }
