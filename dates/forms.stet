@@ -146,7 +146,10 @@ pub fn is_day_alone(words: [[u8]]) -> Bool {
   }
 
   next = words.get(day_size) else return true
-  not is_numeric(next) and words.any(word => word.has('@'))
+  address = words.find_where(word => word.has('@')) else return false
+
+  // A time before the address may well have a zone. After it, a word such as 1:2.0 is a version.
+  not is_numeric(next) and not words[..address].any(word => is_numeric(word) and word.has(':'))
 }
 
 fn is_month_and_year(month: [u8], year: [u8]) -> Bool {

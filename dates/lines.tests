@@ -25,6 +25,7 @@ test "a line with no zone is refused" {
     "2027-01-07 Ann <ann@example.org>",
     "2027-01-07  ann@example.org",
     "* Thu Jan 07 2027 Ann Lee <ann@example.org> - 1.2-1",
+    "* Thu Jan 07 2027 Ann Lee <ann@example.org> - 1:1.2-1",
     " -- Ann Lee <ann@example.org>  Thu, 07 Jan 2027 09:30:00",
   )
 
@@ -41,7 +42,12 @@ expect read_line("Thu Jan  7 09:30:00 PM CET 2027") fails :unknown_zone
 expect read_line("Tue, 30 Feb 2027 09:30:00 +0100") fails :no_such_date
 
 test "a day isn't said to lack a zone if a time follows it" {
-  line = each("2027-01-07 09:30 +0100 Ann <ann@example.org>", "7 Jan 2027 at 09:30 +0100")
+  line = each(
+    "2027-01-07 09:30 +0100 Ann <ann@example.org>",
+    "7 Jan 2027 at 09:30 +0100",
+    "2027-01-07 Thu 09:30 +0100 Ann <ann@example.org>",
+    "* Thu Jan 07 2027 at 09:30 CET Ann <ann@example.org> - 1.2-1",
+  )
   expect read_line(line) fails :unknown_form
 }
 
