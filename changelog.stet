@@ -1,7 +1,8 @@
 // Checks a changelog's dates, and picks a version's entry.
 
 import ./dated { date_in, is_readable, read_dated, refuse_future }
-import ./refusal { Dated, Refusal }
+import ./dates/lines { has_problem }
+import ./refusal { Dated, Origin, Refusal }
 
 // The date line is as the changelog has it. README.md lists the forms that it may have.
 pub data Entry { version: Text, date_line: Text }
@@ -27,6 +28,23 @@ pub spec fn is_entry(dated: Dated, entries: [Entry], index: Int) -> Bool {
     and dated.seconds == date_in(entries[index].date_line)
 }
 
+// Whether the refusal truly describes the first entry that's unreadable or out of order.
+pub spec fn is_first_fault(refusal: Refusal, entries: [Entry]) -> Bool {
+  match refusal {
+    :unreadable(:entry(index, version), problem) => index < entries.size
+      and is_in_order(entries, index)
+      and version == entries[index].version
+      and not is_readable(entries[index].date_line)
+      and has_problem(entries[index].date_line, problem)
+    :out_of_order(above, below) => below.origin is :entry(index, _)
+      and is_in_order(entries, index)
+      and is_entry(above, entries, index - 1)
+      and is_entry(below, entries, index)
+      and below.seconds > above.seconds
+    else => false
+  }
+}
+
 // Returns each entry's date, or fails at the first that's unreadable or out of order.
 pub fn read_dates(entries: [Entry]) -> List<Dated> fails Refusal {
   claim succeeds == is_in_order(entries, entries.size)
@@ -45,6 +63,8 @@ pub fn read_dates(entries: [Entry]) -> List<Dated> fails Refusal {
       }
     }
   }
+
+  claim if fails refusal { is_first_fault(refusal, entries) }
 
   var dates = List<Dated>()
   for index, entry in entries {
@@ -76,6 +96,17 @@ pub spec fn is_repeated(entries: [Entry], version: Str) -> Bool {
   }
 }
 
+// Whether these name two different entries, the upper one first, and both are for this version.
+pub spec fn are_both_for(version: Str, above: Origin, below: Origin, entries: [Entry]) -> Bool {
+  above is :entry(first, first_name)
+    and below is :entry(second, second_name)
+    and first < second < entries.size
+    and entries[first].version == version
+    and entries[second].version == version
+    and first_name == version
+    and second_name == version
+}
+
 // Checks the whole changelog, and returns the date of the version's entry if it has one.
 pub fn pick_entry(entries: [Entry], version: Str, now: Moment) -> Dated? fails Refusal {
   claim succeeds == (is_sound(entries, now) and not is_repeated(entries, version))
@@ -92,6 +123,10 @@ pub fn pick_entry(entries: [Entry], version: Str, now: Moment) -> Dated? fails R
   claim if read_dates(entries) fails refusal { fails refusal }
   claim if is_in_order(entries, entries.size) and not is_sound(entries, now) {
     fails :in_future(dated) and is_entry(dated, entries, 0)
+  }
+
+  claim if is_sound(entries, now) and is_repeated(entries, version) {
+    fails :repeated_version(above, below) and are_both_for(version, above, below, entries)
   }
 
   dates = read_dates(entries)

@@ -4,10 +4,13 @@
 // The line in sourcedate.stet only covers what that file imports, which leaves this one out.
 must be proved
 
-import ./changelog { is_in_order, is_repeated, is_sound, read_dates }
+import ./changelog {
+  are_both_for, is_entry, is_first_fault, is_in_order, is_repeated, is_sound, read_dates,
+}
 import ./dated { date_in, is_readable }
+import ./dates/lines { has_problem }
 import ./file_times { is_newest }
-import ./sourcedate { Dated, Entry, FileTime, Resolution, resolve }
+import ./sourcedate { Dated, Entry, FileTime, Refusal, Resolution, resolve }
 
 spec fn has_entry(entries: [Entry], version: Str) -> Bool {
   any entry in entries { entry.version == version }
@@ -22,6 +25,43 @@ spec fn is_good_tag(line: Str, entries: [Entry], version: Str, now: Moment) -> B
 
 spec fn are_good_files(files: [FileTime], now: Moment) -> Bool {
   files.size > 0 and every file in files { file.modified.seconds() <= now.seconds() }
+}
+
+// Whether `dated` names the tag, and has its date.
+spec fn is_tag(dated: Dated, tag: Text?) -> Bool {
+  dated.origin is :tag
+    and tag is some(line)
+    and is_readable(line)
+    and dated.seconds == date_in(line)
+}
+
+// Whether all that the refusal says is so: its reason, the sources that it names, and their dates.
+spec fn is_true(
+  refusal: Refusal,
+  version: Str,
+  now: Moment,
+  entries: [Entry],
+  tag: Text?,
+  files: [FileTime],
+) -> Bool {
+  are_files_needed = not has_entry(entries, version) and tag is none
+  match refusal {
+    :unreadable(:entry(_, _), _) | :out_of_order(_, _) => is_first_fault(refusal, entries)
+    :unreadable(:tag, problem) =>
+      tag is some(line) and not is_readable(line) and has_problem(line, problem)
+    :unreadable(:file(_), _) => false
+    :in_future(dated) => dated.seconds > now.seconds()
+      and (is_entry(dated, entries, 0)
+        or is_tag(dated, tag)
+        or (are_files_needed and is_newest(dated, files)))
+    :repeated_version(above, below) => are_both_for(version, above, below, entries)
+    :later_than_tag(written, tagged) => written.origin is :entry(index, name)
+      and name == version
+      and is_entry(written, entries, index)
+      and is_tag(tagged, tag)
+      and written.seconds > tagged.seconds
+    :no_source => are_files_needed and files.is_empty()
+  }
 }
 
 pub fn resolve_answers(
@@ -45,8 +85,28 @@ pub fn resolve_answers(
   claim if succeeds { result.seconds * 1_000_000 <= now.micros() }
   claim if succeeds and tag is some(line) { result.seconds <= date_in(line) }
 
+  // Nobody is sent to mend the wrong date, or told of a fault that isn't there.
+  claim if fails refusal { is_true(refusal, version, now, entries, tag, files) }
+
   // A contradiction reaches the caller as `read_dates` reports it, whatever the other sources say.
   claim if read_dates(entries) fails refusal { fails refusal }
+
+  // Of the other faults, the first in this order is reported.
+  claim if is_in_order(entries, entries.size) {
+    if not is_sound(entries, now) {
+      fails :in_future(dated) and dated.origin is :entry(_, _)
+    } else if is_repeated(entries, version) {
+      fails :repeated_version(_, _)
+    } else if tag is some(line) {
+      if not is_readable(line) {
+        fails :unreadable(:tag, _)
+      } else if date_in(line) > now.seconds() {
+        fails :in_future(dated) and dated.origin is :tag
+      } else {
+        succeeds or fails :later_than_tag(_, _)
+      }
+    }
+  }
 
   // The record is true, and a source only decides if those above it have no date.
   claim if succeeds {
