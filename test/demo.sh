@@ -1,0 +1,44 @@
+#!/bin/sh
+# Runs the built demo on real files, and compares all that it prints.
+set -eu
+
+folder=$PWD/tmp/demo-test
+mkdir -p "$folder"
+trap 'rm -r "$folder"' EXIT
+stet build demo/main.stet -o "$folder/demo" > /dev/null
+cp demo/changelog "$folder"
+cd "$folder"
+
+# Takes the exit code, the output and the log, and then the demo's arguments.
+expect() {
+  expected="$1 | $2 | $3"
+  shift 3
+  output=$(./demo "$@" 2> log) && code=0 || code=$?
+  actual="$code | $output | $(cat log)"
+  if [ "$actual" != "$expected" ]; then
+    printf 'expected %s\n     got %s\n' "$expected" "$actual"
+    exit 1
+  fi
+}
+
+expect 0 SOURCE_DATE_EPOCH=1780315200 \
+  "chose \"1780315200, from changelog entry 2 (1.0-1); there's no tag; file times weren't needed\"" \
+  1.0-1 changelog
+
+expect 1 "" \
+  "error: changelog entry 1 (1.1-1) at 1793608200 is later than the tag at 1793608199" \
+  1.1-1 changelog --tag-date 2026-11-02T09:29:59+01:00
+
+# A file's name can't start a line of its own in the log.
+two_lines=$(printf 'new\nline')
+touch -d 2001-01-01T00:00:00Z old.c
+touch -m -d 2002-01-01T00:00:00.9Z "$two_lines"
+others="the changelog has no entry for this version; there's no tag"
+expect 0 SOURCE_DATE_EPOCH=1009843200 \
+  "chose \"1009843200, from the file new\\x0aline; $others\"" \
+  2.0-1 changelog old.c "$two_lines"
+
+touch -m -d 2200-01-01T00:00:00Z "$two_lines"
+expect 1 "" \
+  "error: the file new\\x0aline at 7258118400 is in the future" \
+  2.0-1 changelog old.c "$two_lines"
