@@ -134,8 +134,8 @@ pub fn resolve_answers(
   resolve(version, now, () => copy entries, () => tag, () => copy files)
 }
 
-// Two builders of a release never get different timestamps, however far apart their clocks are. And
-// what resolves today still does tomorrow.
+// Two builders of a release never get different timestamps or records, however far apart their
+// clocks are. And what resolves today still does tomorrow.
 pub proof fn builders_agree(
   version: Str,
   earlier: Moment,
@@ -147,6 +147,6 @@ pub proof fn builders_agree(
   require earlier <= later
 
   claim if resolve_answers(version, earlier, entries, tag, files) returns first {
-    resolve_answers(version, later, entries, tag, files).seconds == first.seconds
+    resolve_answers(version, later, entries, tag, files) == first
   }
 }
