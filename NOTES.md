@@ -4,6 +4,7 @@
 - **What does it mean to check an entry against the tag?** SPEC.md doesn't say. A tag marks a commit that already holds the entry, so an entry dated after its tag is refused, even by a second. A tag may be any amount later than its entry. A project that dates an entry ahead, for a planned release, and tags sooner is refused.
 - **Should one bad entry block every version?** Here it does. An unreadable, future or misplaced date anywhere in the changelog refuses the release, since its order can't be vouched for otherwise. Old changelogs often have such a slip, and their lookup then has to yield only the newer entries.
 - **What if there's no entry for the version?** The tag decides, and with no tag the newest file time does. File times differ between checkouts, so a packager may prefer to give none.
+- **Does a meaning from before 1970 make an abbreviation ambiguous?** Here it doesn't, since no release is that old. `ACST`, `HST`, `NZST`, `SAST`, `WEST` and `WET` once had other offsets, and are read with today's even in a date from that time.
 
 ## Rules that must always hold
 1. My timestamp is never later than the current time that I supplied.
@@ -12,10 +13,12 @@
 4. If my changelog's dates contradict its order, I get the first contradiction and no timestamp.
 5. My timestamp is the date of the source that the record names, and an entry that decides is my version's and isn't later than its tag.
 6. The same answers from the lookup give me the same result, and the lookup can't change my sources.
+7. A refusal gives a true reason, and names the right sources and dates. So does the message in my log.
 
 ## Other rules
 - Times are compared in whole seconds. A fraction is dropped first.
 - Entries with the same date are in order.
+- If several files are the newest, the first is named. If a version has more than two entries, its first and last are named.
 - A weekday has to be a weekday's name, but isn't compared with the date. Real changelogs get it wrong, and it changes no timestamp.
 - A leap second (`23:59:60`) and `24:00:00` are refused.
 - A year has four digits. A date before 1970 gives a negative timestamp.

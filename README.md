@@ -30,7 +30,7 @@ Each is a `readonly fn`, so it may read files but can't change them. Each is ask
 | `tag_date` | The date of the release's tag as text, or `none` if there's no tag. |
 | `files` | A `FileTime { path, modified }` for each tracked file, of which the newest decides. It's only asked if there's no entry and no tag. File times differ between checkouts, so return `[]` to rule them out. |
 
-The result has the `seconds`, the entry, tag or file that it was `decided_by`, and a `set_aside` list that says what became of the other two sources. It prints as one line, for a build's log.
+The result has the `seconds`, the entry, tag or file that it was `decided_by`, and a `set_aside` list that says what became of the other two sources. It prints as one line, for a build's log. Give it to `Log.line`, which escapes any line break in a version or a path.
 
 ## Refusals
 `resolve` fails with a `Refusal`, which prints as a message. It checks the changelog from the top, then whether it's in the future, then the version's entry, and then the tag.
@@ -64,18 +64,32 @@ demo/main.stet has lookups that read a Debian changelog and real files' times.
 
 ## What's proved
 For any answers that the lookups give, and with dates cut to whole seconds (proved.stet, and the claims beside the code):
-- The timestamp is never later than the current time, or than the tag. Two builders whose clocks differ never get different timestamps.
+- The timestamp is never later than the current time, or than the tag. Two builders whose clocks differ never get different timestamps or records.
 - An entry or a tag in the future gives no timestamp, and nor does a file in the future when files are asked for.
 - If the changelog's dates contradict its order there's no timestamp, and the first contradiction is reported, unless an unreadable date comes before it.
-- A date line is accepted exactly when it's in one of the forms, with a real day, time and zone. It then has one reading, and gives that instant. A date and time with no zone, or with one that's listed as ambiguous, is refused for that reason.
+- A date line is accepted exactly when it's in one of the forms, with a real day, time and zone. It then has one reading, and gives that instant. A date and time with no zone, or with one of the 18 ambiguous abbreviations, is refused for that reason. No abbreviation is accepted but the 32 that are listed, and the months' names are those in Stet's std.
 - The timestamp is the date of the source that the record names, a source only decides if those before it have no date, and the record of the others is true.
-- A release is only refused if one of the cases in the table of refusals applies.
+- A release is only refused if one of the cases in the table of refusals applies. The `Refusal` gives a true reason, and names the right sources and dates. Of several faults, it's the first in the order that's given above that table.
 - The package's own code never panics, and always ends.
 
-The compiler checks that the lookups can't write and that the package uses no port, so the same answers and the same current time give the same result.
+For lookups that ask the outside world, and so may fail or answer differently each time (proved_lookups.stet):
+- Each is asked at most once, and the files only if there's no entry and no tag.
+- A lookup's failure reaches the caller.
+- Otherwise the result or the refusal depends only on the version, the current time and the answers, and all the rules above hold of it.
+
+The compiler checks that the lookups can't write, and that the package uses no port.
+
+### Where the proofs stop
+- **At your lookups.** Stet proves a function that takes closures only for those that it's passed, which is why `stet prove` says that the claim in `resolve` holds "only for the closures and arguments that this program passes". The two files above pass lookups that stand for any answer, and one type of failure, with any version and time. Your own closures and failure types aren't part of that proof. To have it checked on them, put a claim on your function that calls `resolve`. Nothing says that a lookup's answers are true to your files, or that it returns without a panic.
+- **At the tables.** The proofs take each abbreviation's offset and the weekdays' names as given. Whether an abbreviation has another meaning outside the tz database is a judgment, which nothing checks.
+- **At a line that's in none of the forms.** It's proved to be refused, as `:unknown_form` or `:missing_zone`, but not which.
+- **At the values.** No proof covers the text that a `Resolution` or a `Refusal` prints.
 
 ## What's only tested
-- The tables of month names, weekday names and zone abbreviations, which the proofs take as given. Each accepted abbreviation that the tz database uses is compared with it from 1970 on.
-- Which case is reported for the other refusals, such as for a bad tag or a day alone, and the messages' wording.
-- That each lookup is asked at most once, and that its failure reaches the caller.
+- The abbreviations' offsets. `Z`, `z` and `UT` are UTC, and each of the others has to be in the tz database, with no other offset from 1970 on.
+- The weekdays' names.
+- That a day alone is reported as `:missing_zone`, and any other line in none of the forms as `:unknown_form`.
+- The wording of every message (tests/messages.tests).
+- Which file is named if several are the newest, and which two entries if a version has more than two.
+- That each lookup is still declared `readonly`, so that one which writes a file doesn't compile (test/readonly.sh).
 - The demo.
