@@ -17,6 +17,10 @@ test "an abbreviation with several meanings is refused" {
   }
 }
 
+test "an abbreviation that git or PostgreSQL reads another way is refused" {
+  expect read_zone(each("ACST", "CAT", "SAST", "WAT")) fails :ambiguous_zone
+}
+
 // Each abbreviation in the tz database, with the offsets that it has stood for since 1970.
 fn offsets_in_use() -> Map<Text, Set<Int>> {
   var offsets = Map<Text, Set<Int>>()
