@@ -21,6 +21,23 @@ test "an abbreviation that git or PostgreSQL reads another way is refused" {
   expect read_zone(each("ACST", "CAT", "SAST", "WAT")) fails :ambiguous_zone
 }
 
+const other_meanings: Str = embed "other_meanings.txt"
+
+test "no abbreviation is given an offset if another program gives it a different one" {
+  var guessed = List<Text>()
+  for line in other_meanings.lines() {
+    if line.is_blank() or line.starts_with("#") { continue }
+    words = line.words().list()
+    minutes = words[0].to_int() else panic("a line begins with its offset")
+    for name in words[1..] {
+      east = read_zone(name) catch _ { continue }
+      if east != 60 * minutes { guessed.push(name) }
+    }
+  }
+
+  expect guessed == []
+}
+
 // Each abbreviation in the tz database, with the offsets that it has stood for since 1970.
 fn offsets_in_use() -> Map<Text, Set<Int>> {
   var offsets = Map<Text, Set<Int>>()
