@@ -67,7 +67,7 @@ For any answers that the lookups give, and with dates cut to whole seconds (prov
 - The timestamp is never later than the current time, or than the tag. Two builders whose clocks differ never get different timestamps or records.
 - An entry or a tag in the future gives no timestamp, and nor does a file in the future when files are asked for.
 - If the changelog's dates contradict its order there's no timestamp, and the first contradiction is reported, unless an unreadable date comes before it.
-- A date line is accepted exactly when it's in one of the forms, with a real day, time and zone. It then has one reading, and gives that instant. A date and time with no zone, or with one of the 18 ambiguous abbreviations, is refused for that reason. No abbreviation is accepted but the 32 that are listed, and the months' names are those in Stet's std.
+- A date line is accepted exactly when it's in one of the forms, with a real day, time and zone. It then has one reading, and gives that instant. A date and time with no zone, or with one of the 22 ambiguous abbreviations, is refused for that reason. No abbreviation is accepted but the 28 that are listed, and the months' names are those in Stet's std.
 - The timestamp is the date of the source that the record names, a source only decides if those before it have no date, and the record of the others is true.
 - A release is only refused if one of the cases in the table of refusals applies. The `Refusal` gives a true reason, and names the right sources and dates. Of several faults, it's the first in the order that's given above that table.
 - The package's own code never panics, and always ends.
@@ -81,12 +81,12 @@ The compiler checks that the lookups can't write, and that the package uses no p
 
 ### Where the proofs stop
 - **At your lookups.** Stet proves a function that takes closures only for those that it's passed, which is why `stet prove` says that the claim in `resolve` holds "only for the closures and arguments that this program passes". The two files above pass lookups that stand for any answer, and one type of failure, with any version and time. Your own closures and failure types aren't part of that proof. To have it checked on them, put a claim on your function that calls `resolve`. Nothing says that a lookup's answers are true to your files, or that it returns without a panic.
-- **At the tables.** The proofs take each abbreviation's offset and the weekdays' names as given. Whether an abbreviation has another meaning outside the tz database is a judgment, which nothing checks.
+- **At the tables.** The proofs take each abbreviation's offset and the weekdays' names as given. Whether an abbreviation has a meaning that the tz database, git and PostgreSQL all lack is a judgment, which nothing checks.
 - **At a line that's in none of the forms.** It's proved to be refused, as `:unknown_form` or `:missing_zone`, but not which.
 - **At the values.** No proof covers the text that a `Resolution` or a `Refusal` prints.
 
 ## What's only tested
-- The abbreviations' offsets. `Z`, `z` and `UT` are UTC, and each of the others has to be in the tz database, with no other offset from 1970 on.
+- The abbreviations' offsets. `Z`, `z` and `UT` are UTC, and each of the others has to be in the tz database, with no other offset from 1970 on. None may have another in git or PostgreSQL (dates/other_meanings.txt).
 - The weekdays' names.
 - That a day alone is reported as `:missing_zone`, and any other line in none of the forms as `:unknown_form`.
 - The wording of every message (tests/messages.tests).

@@ -9,30 +9,31 @@ type Meaning = minutes_east(Int) | several | unknown
 // database or in wide use.
 table meaning_of(abbreviation: [u8]) -> Meaning {
   "Z" or "z" or "UT" or "UTC" or "GMT" or "WET" => :minutes_east(0)
-  "CET" or "MET" or "WEST" or "WAT"            => :minutes_east(60)
-  "CEST" or "MEST" or "EET" or "CAT" or "SAST" => :minutes_east(120)
-  "EEST" or "EAT"                              => :minutes_east(180)
-  "PKT"                                        => :minutes_east(300)
-  "WIB"                                        => :minutes_east(420)
-  "AWST" or "HKT"                              => :minutes_east(480)
-  "JST"                                        => :minutes_east(540)
-  "ACST"                                       => :minutes_east(570)
-  "AEST"                                       => :minutes_east(600)
-  "ACDT"                                       => :minutes_east(630)
-  "AEDT"                                       => :minutes_east(660)
-  "NZST"                                       => :minutes_east(720)
-  "NZDT"                                       => :minutes_east(780)
-  "MDT"                                        => :minutes_east(-360)
-  "AKDT"                                       => :minutes_east(-480)
-  "AKST"                                       => :minutes_east(-540)
-  "HST"                                        => :minutes_east(-600)
+  "CET" or "MET" or "WEST"           => :minutes_east(60)
+  "CEST" or "MEST" or "EET"          => :minutes_east(120)
+  "EEST" or "EAT"                    => :minutes_east(180)
+  "PKT"                              => :minutes_east(300)
+  "WIB"                              => :minutes_east(420)
+  "AWST" or "HKT"                    => :minutes_east(480)
+  "JST"                              => :minutes_east(540)
+  "AEST"                             => :minutes_east(600)
+  "ACDT"                             => :minutes_east(630)
+  "AEDT"                             => :minutes_east(660)
+  "NZST"                             => :minutes_east(720)
+  "NZDT"                             => :minutes_east(780)
+  "MDT"                              => :minutes_east(-360)
+  "AKDT"                             => :minutes_east(-480)
+  "AKST"                             => :minutes_east(-540)
+  "HST"                              => :minutes_east(-600)
   // Each is North American, and also Arabian, Australian, Chinese, Malaysian or Philippine.
   "AST" or "ADT" or "EST" or "EDT" or "CST" or "CDT" or "MST" or "PST" or "PDT" => :several
   // Each is used in several countries.
   "AMT" or "BST" or "ECT" or "GST" or "IST" or "SST" or "WST" => :several
+  // Each has one meaning in today's tz database, and another in git or PostgreSQL.
+  "ACST" or "CAT" or "SAST" or "WAT" => :several
   // Each has stood for two offsets in one country.
-  "KST" or "MSK"                               => :several
-  else                                         => :unknown
+  "KST" or "MSK"                     => :several
+  else                               => :unknown
 }
 
 // An offset is a sign and then hh, hhmm or hh:mm.
@@ -56,13 +57,14 @@ pub spec fn is_zone(zone: [u8]) -> Bool { is_offset(zone) or meaning_of(zone) is
 pub spec fn is_ambiguous(zone: [u8]) -> Bool {
   zone is "ADT" | "AMT" | "AST" | "BST" | "CDT" | "CST" | "ECT" | "EDT" | "EST"
     or zone is "GST" | "IST" | "KST" | "MSK" | "MST" | "PDT" | "PST" | "SST" | "WST"
+    or zone is "ACST" | "CAT" | "SAST" | "WAT"
 }
 
 // zones.tests checks the offset of each of these, so none can be added without evidence.
-const accepted_abbreviations: [Str; 32] = [
-  "ACDT", "ACST", "AEDT", "AEST", "AKDT", "AKST", "AWST", "CAT", "CEST", "CET", "EAT", "EEST",
-  "EET", "GMT", "HKT", "HST", "JST", "MDT", "MEST", "MET", "NZDT", "NZST", "PKT", "SAST", "UT",
-  "UTC", "WAT", "WEST", "WET", "WIB", "Z", "z",
+const accepted_abbreviations: [Str; 28] = [
+  "ACDT", "AEDT", "AEST", "AKDT", "AKST", "AWST", "CEST", "CET", "EAT", "EEST", "EET", "GMT", "HKT",
+  "HST", "JST", "MDT", "MEST", "MET", "NZDT", "NZST", "PKT", "UT", "UTC", "WEST", "WET", "WIB", "Z",
+  "z",
 ]
 
 // How many seconds the zone's clocks are ahead of UTC.
