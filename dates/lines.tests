@@ -38,7 +38,7 @@ test "a line with no date in a known form is refused" {
 }
 
 expect read_line("Thu Jan  7 09:30:00 IST 2027") fails :ambiguous_zone
-expect read_line("Thu Jan  7 09:30:00 PM CET 2027") fails :unknown_zone
+expect read_line("Thu Jan  7 09:30:00 XYZ 2027") fails :unknown_zone
 expect read_line("Tue, 30 Feb 2027 09:30:00 +0100") fails :no_such_date
 
 test "a day isn't said to lack a zone if a time follows it" {
@@ -50,6 +50,25 @@ test "a day isn't said to lack a zone if a time follows it" {
   )
   expect read_line(line) fails :unknown_form
 }
+
+test "a real date with a good zone isn't told that either is wrong" {
+  line = each(
+    "Thu Jan  7 09:30:00 PM CET 2027",
+    "Thu Jan  7 09:30:00 PM +0100 2027",
+    "Thu Jan  7 09:30:00 MET DST 2027",
+    "Thu, 07 Jan 2027 09:30:00+0100",
+    "Thu, 07 Jan 2027 9:30:00 +0100",
+    "Thu, 07 Jan 27 09:30:00 +0100",
+    "2027-01-07 UTC Ann <ann@example.org>",
+    "2027-01-07 (09:30 CET) Ann <ann@example.org>",
+    "2027-01-07 Ann <ann@example.org> 09:30+01:00",
+  )
+
+  expect read_line(line) fails :unknown_form
+}
+
+// This is what `date --iso-8601=ns` prints.
+expect read_line("2027-01-07T09:30:00,123456789+01:00") == 1_799_310_600
 
 expect read_line("Thu Jan 7") fails :unknown_form
 
