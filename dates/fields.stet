@@ -35,12 +35,20 @@ pub proof fn months_are_named_as_in_std(name: [u8]) {
   claim if named_month(name) is some(number) { 1 <= number <= 12 }
 }
 
+// Whether the day and the time are spelled as they should be, whatever their numbers are. If they
+// aren't, the words were only taken for these fields because of where they stand.
+pub spec fn Fields.is_well_formed(self) -> Bool {
+  is_year(@year) and is_month(@month) and is_day(@day) and is_clock(@clock)
+}
+
 // Whether the fields give a real day, a time of day and a zone with one meaning.
 pub spec fn Fields.is_valid(self) -> Bool {
-  is_year(@year)
+  @is_well_formed()
     and 1 <= month_number(@month) <= 12
     and 1 <= day_number(@day) <= month_length(year_number(@year), month_number(@month))
-    and is_clock(@clock)
+    and pair(@clock, 0) <= 23
+    and pair(@clock, 3) <= 59
+    and pair(@clock, 6) <= 59
     and is_zone(@zone)
 }
 
@@ -51,8 +59,9 @@ pub spec fn Fields.instant(self) -> Int {
     - seconds_east(@zone)
 }
 
-// Whether this is what's wrong with the fields. If the zone is bad, the rest isn't looked at.
+// Whether this is what's wrong with the fields. If the zone is bad, the numbers aren't looked at.
 pub spec fn Fields.has_problem(self, problem: DateProblem) -> Bool {
+  if not @is_well_formed() { return problem is :unknown_form }
   match problem {
     :missing_zone => @zone.is_empty()
     :ambiguous_zone => is_ambiguous(@zone)
@@ -80,21 +89,19 @@ spec fn is_year(year: [u8]) -> Bool { year.size == 4 and has_pair(year, 0) and h
 
 spec fn year_number(year: [u8]) -> Int { 100 * pair(year, 0) + pair(year, 2) }
 
-// A month is a name or two digits. Anything else is month 0.
+spec fn is_month(month: [u8]) -> Bool {
+  if month.size == 2 { has_pair(month, 0) } else { named_month(month) is not none }
+}
+
 spec fn month_number(month: [u8]) -> Int {
   if month.size == 2 { pair(month, 0) } else { named_month(month) else 0 }
 }
 
-// A day is one digit or two. Anything else is day 0.
-spec fn day_number(day: [u8]) -> Int {
-  if day.size == 1 and '0' <= day[0] <= '9' {
-    day[0] - 48
-  } else if day.size == 2 {
-    pair(day, 0)
-  } else {
-    0
-  }
+spec fn is_day(day: [u8]) -> Bool {
+  (day.size == 1 and '0' <= day[0] <= '9') or (day.size == 2 and has_pair(day, 0))
 }
+
+spec fn day_number(day: [u8]) -> Int { if day.size == 1 { day[0] - 48 } else { pair(day, 0) } }
 
 // Returns the days since the epoch.
 fn read_day(year: [u8], month: [u8], day: [u8]) -> DayNumber? {
@@ -116,9 +123,7 @@ spec fn is_clock(clock: [u8]) -> Bool {
   has_pair(clock, 0)
     and has_pair(clock, 3)
     and clock[2] == ':'
-    and pair(clock, 0) <= 23
-    and pair(clock, 3) <= 59
-    and (clock.size == 5 or (has_pair(clock, 6) and clock[5] == ':' and pair(clock, 6) <= 59))
+    and (clock.size == 5 or (has_pair(clock, 6) and clock[5] == ':'))
     and (clock.size <= 8
       or (clock.size >= 10 and clock[8] == '.' and every c in clock[9..] { '0' <= c <= '9' }))
 }
@@ -129,7 +134,8 @@ spec fn clock_seconds(clock: [u8]) -> Int {
 
 // Returns the whole seconds since midnight.
 fn read_clock(clock: [u8]) -> Int? {
-  claim (result is not none) == is_clock(clock)
+  claim (result is not none)
+    == (is_clock(clock) and pair(clock, 0) <= 23 and pair(clock, 3) <= 59 and pair(clock, 6) <= 59)
   claim if result is some(seconds) { seconds == clock_seconds(clock) and 0 <= seconds < 86_400 }
 
   hour = try read_pair(clock, 0)

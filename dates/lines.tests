@@ -89,6 +89,49 @@ test "what strftime writes is read back" (seconds: Instant, minutes_east: Minute
   }
 }
 
+test "a real date with a good zone is read rightly, or else only its form is blamed" (
+  seconds: Instant,
+) {
+  offset = zone.Offset { seconds: 3600, name: "CET" }
+  moment = Moment.from_seconds(seconds - seconds.floor_mod(60))
+  for layout in layouts() {
+    line = offset.format(layout, moment)
+    if not is_read_as(line, moment.seconds()) { expect read_line(line) fails :unknown_form }
+  }
+}
+
+fn is_read_as(line: Str, seconds: Int) -> Bool {
+  (read_line(line) catch _ { return false }) == seconds
+}
+
+// Many ways to write a day, a time and a zone, most of which are in no known form.
+fn layouts() -> List<Text> {
+  var layouts = List<Text>()
+  for clock in ["%T", "%R", "%k:%M", "%T.5", "%T,5", "%I:%M %p", "%I:%M%p", "%T,", "%Hh%M"] {
+    for zone in [" %Z", " %z", " %:z"] + if clock.contains("%p") { [] } else { ["%Z", "%:z"] } {
+      for (before, after) in [
+        ("%FT", ""),
+        ("%F ", ""),
+        ("%F T", ""),
+        ("%F (", ") Ann <ann@example.org>"),
+        ("%F Ann <ann@example.org> ", ""),
+        ("%a, %d %b %Y ", ""),
+        ("%a, %d %b %y ", ""),
+        ("%dth %B %Y ", ""),
+        ("%d %b %Y, ", ""),
+        ("%a %b %e ", " %Y"),
+        ("%a %b %e, ", " %Y"),
+        ("%a %b %e ", " %Y,"),
+        ("* %a %b %d %Y at ", " Ann <ann@example.org> - 1:1.2-1"),
+      ] {
+        layouts.push("{before}{clock}{zone}{after}")
+      }
+    }
+  }
+
+  layouts
+}
+
 test "a damaged timestamp that's accepted means what std says it does" {
   var bytes = copy "2027-01-07T09:30:00+01:00".bytes
   bytes[each(0..25)] = "0123469:-+.TZ ".bytes[each(0..14)]
