@@ -52,7 +52,7 @@ The result has the `seconds`, the entry, tag or file that it was `decided_by`, a
 | git | `Thu Jan 7 09:30:00 2027 +0100` |
 | Unix `date`, where the rest of the line is ignored | `Thu Jan  7 08:30:00 UTC 2027 - Ann <ann@example.org>` |
 
-A date may come after Debian's ` -- Name <address>`, RPM's `*`, git's `Date:` or a Markdown heading's `## [1.2.0] -`. Seconds are optional, and may have a fraction.
+A date may come after Debian's ` -- Name <address>`, RPM's `*`, git's `Date:` or a Markdown heading's `## [1.2.0] -`. Seconds are optional, and may have a fraction after a point or a comma. There's no 12-hour clock.
 
 A zone is an offset (`+01`, `+0100`, `+01:00`) or an abbreviation with one meaning, such as `Z`, `UTC`, `GMT`, `CET` or `JST`. `EST`, `CST`, `PST`, `IST` and `BST` each have several, and dates/zones.stet has both lists. A day alone, such as `2027-01-07`, has no zone and is refused.
 
@@ -67,7 +67,7 @@ For any answers that the lookups give, and with dates cut to whole seconds (prov
 - The timestamp is never later than the current time, or than the tag. Two builders whose clocks differ never get different timestamps or records.
 - An entry or a tag in the future gives no timestamp, and nor does a file in the future when files are asked for.
 - If the changelog's dates contradict its order there's no timestamp, and the first contradiction is reported, unless an unreadable date comes before it.
-- A date line is accepted exactly when it's in one of the forms, with a real day, time and zone. It then has one reading, and gives that instant. A date and time with no zone, or with one of the 22 ambiguous abbreviations, is refused for that reason. No abbreviation is accepted but the 28 that are listed, and the months' names are those in Stet's std.
+- A date line is accepted exactly when it's in one of the forms, with a real day, time and zone. It then has one reading, and gives that instant. A date and time in one of the forms that has no zone, or one of the 22 ambiguous abbreviations, is refused for that reason. If its day or its time is misspelled, it's refused as an unknown form. No abbreviation is accepted but the 28 that are listed, and the months' names are those in Stet's std.
 - The timestamp is the date of the source that the record names, a source only decides if those before it have no date, and the record of the others is true.
 - A release is only refused if one of the cases in the table of refusals applies. The `Refusal` gives a true reason, and names the right sources and dates. Of several faults, it's the first in the order that's given above that table.
 - The package's own code never panics, and always ends.

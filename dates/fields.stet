@@ -1,6 +1,6 @@
 // Turns the parts of a written date into seconds since the epoch.
 
-import time { DayNumber, month_names }
+import time { month_names }
 import ./calendar { count_days, days_since_epoch, month_length }
 import ./digits { has_pair, pair, read_pair }
 import ./problem { DateProblem }
@@ -74,14 +74,19 @@ pub spec fn Fields.has_problem(self, problem: DateProblem) -> Bool {
 pub fn Fields.read(self) -> Int {
   claim succeeds == @is_valid()
   claim if succeeds { result == @instant() }
-  claim if @zone.is_empty() { fails DateProblem.missing_zone }
-  claim if is_ambiguous(@zone) { fails DateProblem.ambiguous_zone }
+  claim if @is_well_formed() and @zone.is_empty() { fails DateProblem.missing_zone }
+  claim if @is_well_formed() and is_ambiguous(@zone) { fails DateProblem.ambiguous_zone }
   claim if fails problem { @has_problem(problem) }
 
+  // A year of four digits keeps the date well inside a Moment's range.
+  claim if succeeds { -63_000_000_000 < result < 254_000_000_000 }
+
+  (year, month, day) = read_day(@year, @month, @day) else fail DateProblem.unknown_form
+  (hour, minute, second) = read_clock(@clock) else fail DateProblem.unknown_form
   east = read_zone(@zone)
-  days = read_day(@year, @month, @day) else fail DateProblem.no_such_date
-  clock = read_clock(@clock) else fail DateProblem.no_such_date
-  86_400 * days + clock - east
+  days = count_days(year, month, day) else fail DateProblem.no_such_date
+  if hour > 23 or minute > 59 or second > 59 { fail DateProblem.no_such_date }
+  86_400 * days + 3600 * hour + 60 * minute + second - east
 }
 
 // A year has four digits, since the century of a shorter one would be a guess.
@@ -101,10 +106,12 @@ spec fn is_day(day: [u8]) -> Bool {
   (day.size == 1 and '0' <= day[0] <= '9') or (day.size == 2 and has_pair(day, 0))
 }
 
-spec fn day_number(day: [u8]) -> Int { if day.size == 1 { day[0] - 48 } else { pair(day, 0) } }
+spec fn day_number(day: [u8]) -> Int {
+  if day.size == 1 { day[0] - 48 } else { pair(day, 0) }
+}
 
-// Returns the days since the epoch.
-fn read_day(year: [u8], month: [u8], day: [u8]) -> DayNumber? {
+// Returns the numbers of the year, the month and the day, which needn't be in the calendar.
+fn read_day(year: [u8], month: [u8], day: [u8]) -> (Int, Int, Int)? {
   if year.size != 4 { return none }
   century = try read_pair(year, 0)
   year_of_century = try read_pair(year, 2)
@@ -115,7 +122,7 @@ fn read_day(year: [u8], month: [u8], day: [u8]) -> DayNumber? {
     else => return none
   }
 
-  count_days(100 * century + year_of_century, month_of_year, day_of_month)
+  (100 * century + year_of_century, month_of_year, day_of_month)
 }
 
 // A time of day is hh:mm or hh:mm:ss, and the seconds may have a fraction.
@@ -125,18 +132,19 @@ spec fn is_clock(clock: [u8]) -> Bool {
     and clock[2] == ':'
     and (clock.size == 5 or (has_pair(clock, 6) and clock[5] == ':'))
     and (clock.size <= 8
-      or (clock.size >= 10 and clock[8] == '.' and every c in clock[9..] { '0' <= c <= '9' }))
+      or (clock.size >= 10 and clock[8] is '.' | ',' and every c in clock[9..] { '0' <= c <= '9' }))
 }
 
 spec fn clock_seconds(clock: [u8]) -> Int {
   3600 * pair(clock, 0) + 60 * pair(clock, 3) + pair(clock, 6)
 }
 
-// Returns the whole seconds since midnight.
-fn read_clock(clock: [u8]) -> Int? {
-  claim (result is not none)
-    == (is_clock(clock) and pair(clock, 0) <= 23 and pair(clock, 3) <= 59 and pair(clock, 6) <= 59)
-  claim if result is some(seconds) { seconds == clock_seconds(clock) and 0 <= seconds < 86_400 }
+// Returns the hour, the minute and the whole second, which may be out of range.
+fn read_clock(clock: [u8]) -> (Int, Int, Int)? {
+  claim (result is not none) == is_clock(clock)
+  claim if result is some((hour, minute, second)) {
+    hour == pair(clock, 0) and minute == pair(clock, 3) and second == pair(clock, 6)
+  }
 
   hour = try read_pair(clock, 0)
   minute = try read_pair(clock, 3)
@@ -149,10 +157,9 @@ fn read_clock(clock: [u8]) -> Int? {
   }
 
   if clock.size > 8 and not is_fraction(clock[8..]) { return none }
-  if hour > 23 or minute > 59 or second > 59 { return none }
-  3600 * hour + 60 * minute + second
+  (hour, minute, second)
 }
 
 fn is_fraction(text: [u8]) -> Bool {
-  text.size >= 2 and text[0] == '.' and text[1..].all(c => c.is_digit())
+  text.size >= 2 and text[0] is '.' | ',' and text[1..].all(c => c.is_digit())
 }

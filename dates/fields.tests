@@ -27,14 +27,21 @@ test "a month is known by its name, and by its first three letters" {
 
 test "a day that isn't in the calendar is refused" {
   expect at_midnight(each("1900", "2027"), "Feb", "29") fails :no_such_date
-  expect at_midnight("2027", "Apr", each("31", "0", "00", "", "001", "1st")) fails :no_such_date
-  expect at_midnight("2027", each("00", "13", "1", "Janu"), "1") fails :no_such_date
+  expect at_midnight("2027", "Apr", each("31", "0", "00")) fails :no_such_date
+  expect at_midnight("2027", each("00", "13"), "1") fails :no_such_date
 }
 
-expect at_midnight(each("27", "02027", "-027", "2O27"), "Jan", "1") fails :no_such_date
+test "a day that's misspelled is in no known form" {
+  expect at_midnight("2027", "Apr", each("", "001", "1st")) fails :unknown_form
+  expect at_midnight("2027", each("1", "Janu"), "1") fails :unknown_form
+  expect at_midnight(each("27", "02027", "-027", "2O27"), "Jan", "1") fails :unknown_form
+}
 
 test "a time that no clock shows is refused" {
-  clock =
-    each("24:00", "12:60", "23:59:60", "1:00", "12.00", "12:00:", "12:00:00.", "12:00:00.5x", "")
-  expect on_first_day(clock) fails :no_such_date
+  expect on_first_day(each("24:00", "12:60", "23:59:60")) fails :no_such_date
+}
+
+test "a time that's misspelled is in no known form, whatever its zone" {
+  clock = each("1:00", "12.00", "12:00:", "12:00:00.", "12:00:00,", "12:00:00.5x", "")
+  expect on_first_day(clock, each("Z", "", "EST", "XYZ")) fails :unknown_form
 }

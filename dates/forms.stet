@@ -2,8 +2,10 @@
 
 import time { Date }
 import ./fields { Fields, named_month }
+import ./zones { looks_like_zone }
 
-const clock_characters = ascii_set("0123456789:.")
+const clock_characters = ascii_set("0123456789:.,")
+const digits = ascii_set("0123456789")
 
 table is_weekday(word: [u8]) -> Bool {
   "Mon" or "Tue" or "Wed" or "Thu" or "Fri" or "Sat" or "Sun" => true
@@ -145,11 +147,21 @@ pub fn is_day_alone(words: [[u8]]) -> Bool {
     else => return false
   }
 
+  if words.any(word => ends_like_zone(word) or has_time(word)) { return false }
   next = words.get(day_size) else return true
-  address = words.find_where(word => word.has('@')) else return false
+  not is_numeric(next) and words.any(word => word.has('@'))
+}
 
-  // A time before the address may well have a zone. After it, a word such as 1:2.0 is a version.
-  not is_numeric(next) and not words[..address].any(word => is_numeric(word) and word.has(':'))
+// Whether the word is a zone, or has one after a number, as 09h30CET does.
+fn ends_like_zone(word: [u8]) -> Bool {
+  looks_like_zone(word)
+    or (word.find_last_where(c => c.is_digit()) is some(at) and looks_like_zone(word[at + 1..]))
+}
+
+// Whether the word has a time in it, which a zone may be joined to. 1:2.0 and 1:10.2 are versions.
+fn has_time(word: [u8]) -> Bool {
+  (_, after) = word.cut(':')
+  after is some(minutes) and minutes.skip(0, digits) == 2 and minutes.get(2) != '.'
 }
 
 fn is_month_and_year(month: [u8], year: [u8]) -> Bool {

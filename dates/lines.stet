@@ -48,9 +48,13 @@ pub fn read_line(line: Str) -> Int fails DateProblem {
 
   claim every fields: Fields {
     if has_fields(line, fields) {
-      succeeds == fields.is_valid()
-        and (if succeeds { result == fields.instant() })
-        and (if fields.zone.is_empty() { fails DateProblem.missing_zone })
+      succeeds == fields.is_valid() and (if succeeds { result == fields.instant() })
+    }
+  }
+
+  claim every fields: Fields {
+    if has_fields(line, fields) and fields.is_well_formed() {
+      (if fields.zone.is_empty() { fails DateProblem.missing_zone })
         and (if is_ambiguous(fields.zone) { fails DateProblem.ambiguous_zone })
     }
   }

@@ -26,6 +26,7 @@ test "a line with no zone is refused" {
     "2027-01-07  ann@example.org",
     "* Thu Jan 07 2027 Ann Lee <ann@example.org> - 1.2-1",
     "* Thu Jan 07 2027 Ann Lee <ann@example.org> - 1:1.2-1",
+    "* Thu Jan 07 2027 Ann Lee <ann@example.org> - 1:10.2-1",
     " -- Ann Lee <ann@example.org>  Thu, 07 Jan 2027 09:30:00",
   )
 

@@ -3,6 +3,9 @@
 import ./digits { has_pair, pair, read_pair }
 import ./problem { DateProblem }
 
+const signs = ascii_set("+-")
+const punctuation = ascii_set("()[],")
+
 type Meaning = minutes_east(Int) | several | unknown
 
 // An abbreviation has an offset here only if it has stood for no other since 1970, in the tz
@@ -110,4 +113,12 @@ fn read_offset(zone: [u8]) -> Int? {
     '-' => -seconds
     else => none
   }
+}
+
+// Whether a person would take the word for a zone, as they would +0100, EST, (CET) or UTC+2.
+pub fn looks_like_zone(word: [u8]) -> Bool {
+  (name, offset) = word.trim_chars(punctuation).cut_in(signs)
+  is_named = meaning_of(name) is not :unknown
+  digits = offset else return is_named
+  (is_named or name.is_empty()) and digits.first() is some(c) and c.is_digit()
 }
