@@ -71,6 +71,16 @@ test "a real date with a good zone isn't told that either is wrong" {
 // This is what `date --iso-8601=ns` prints.
 expect read_line("2027-01-07T09:30:00,123456789+01:00") == 1_799_310_600
 
+test "a second zone after a Unix date isn't taken for its author" {
+  line = each(
+    "Thu Jan  7 09:30:00 UTC 2027 +0100",
+    "Thu Jan  7 09:30:00 GMT 2027 EST",
+    "* Thu Jan 07 09:30:00 CET 2027 PM Ann <ann@example.org> - 1.2-1",
+  )
+
+  expect read_line(line) fails :unknown_form
+}
+
 expect read_line("Thu Jan 7") fails :unknown_form
 
 test "a wrong weekday doesn't change the date" {
