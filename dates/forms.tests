@@ -43,6 +43,41 @@ test "words that could change a date's meaning aren't skipped" {
   expect fields_in(date) is none
 }
 
+test "no form passes over a word that would move the time, wherever in the date it's put" {
+  date = each(
+    "2027-01-07T09:30:00+01:00",
+    "2027-01-07 09:30:00+01:00",
+    "2027-01-07 09:30:00 CET",
+    "Thu, 07 Jan 2027 09:30:00 +0100",
+    "7 Jan 2027 09:30 CET",
+    "Thu Jan 7 09:30:00 2027 +0100",
+    "Thu Jan 7 09:30:00 CET 2027",
+    "Thu Jan 7 09:30:00 +01 2027",
+  )
+    .words()
+    .list()
+
+  var misread = List<Text>()
+  for extra in "+2 -0500 +05:30 Z UTC JST EST (EST) UTC+2 GMT-0500 DST AM PM am pm".words() {
+    for at in 0..=date.size {
+      for author in ["", " - Ann <ann@example.org>"] {
+        line = "{date[..at].join(" ")} {extra} {date[at..].join(" ")}{author}"
+        fields = fields_in(line) else continue
+        _ = fields.read() catch _ { continue }
+        misread.push(line)
+      }
+    }
+  }
+
+  expect misread == []
+}
+
+test "an author may follow a Unix date" {
+  author =
+    each("- ann", "Ann Lee", "ann@example.org", "<am@example.org>", "JJ Lee", "Z. Lee", "Jay Z")
+  expect fields_in("Thu Jan 7 09:30:00 CET 2027 {author}")?.zone == "CET"
+}
+
 test "a day and a month that could be swapped aren't read" {
   expect fields_in(each("07 01 2027 09:30 +0100", "07/01/2027 09:30 +0100")) is none
 }
