@@ -20,6 +20,7 @@
 - Entries with the same date are in order.
 - If several files are the newest, the first is named. If a version has more than two entries, its first and last are named.
 - A weekday has to be a weekday's name, but isn't compared with the date. Real changelogs get it wrong, and it changes no timestamp.
+- What follows a Unix date's year is skipped as its author, unless the first word is an offset, a listed abbreviation, `AM`, `PM` or `DST`. Then the line is refused, even if its two zones agree.
 - A leap second (`23:59:60`) and `24:00:00` are refused.
 - A year has four digits. A date before 1970 gives a negative timestamp.
 - `-0000` is UTC, as RFC 5322 says.

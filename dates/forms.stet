@@ -64,6 +64,7 @@ spec fn is_unix(words: [[u8]], fields: Fields) -> Bool {
     and words[4] == fields.zone
     and words[5] == fields.year
     and not starts_with_digit(fields.zone)
+    and (words.size == 6 or not moves_time(words[6]))
 }
 
 spec fn starts_like_ctime(words: [[u8]], fields: Fields) -> Bool {
@@ -129,9 +130,15 @@ fn ctime_fields(words: [[u8]]) -> Fields? {
   match words[3..] {
     [year] if is_numeric(year) => Fields { year, month, day, clock, zone: "" }
     [year, zone] if is_numeric(year) => Fields { year, month, day, clock, zone }
+    [_, _, next, ..] if moves_time(next) => none
     [zone, year, ..] if not is_numeric(zone) => Fields { year, month, day, clock, zone }
     else => none
   }
+}
+
+// Whether a word that follows a date would change its meaning, and so can't be skipped as a name.
+fn moves_time(word: [u8]) -> Bool {
+  looks_like_zone(word) or word is "AM" | "PM" | "am" | "pm" | "DST"
 }
 
 fn is_numeric(word: [u8]) -> Bool { word.first() is some(c) and c.is_digit() }
