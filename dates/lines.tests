@@ -81,6 +81,17 @@ test "a second zone after a Unix date isn't taken for its author" {
   expect read_line(line) fails :unknown_form
 }
 
+test "an abbreviation that has had another offset is only read from 1970 on" {
+  // Honolulu's HST was -1030 then.
+  expect read_line("1940-06-01 12:00 HST") fails :ambiguous_zone
+
+  name = each("HST", "NZST", "WEST", "WET")
+  expect read_line("1969-12-31 23:59:59 {name}") fails :ambiguous_zone
+  expect read_line("1970-01-01 00:00:00 {name}") succeeds
+}
+
+expect read_line("1969-12-31 23:59:59 UTC") == -1
+
 expect read_line("Thu Jan 7") fails :unknown_form
 
 test "a wrong weekday doesn't change the date" {
