@@ -1,4 +1,5 @@
 import time
+import tzdata
 import zone
 
 test "a date is found after each kind of label" {
@@ -109,6 +110,25 @@ test "what strftime writes is read back" (seconds: Instant, minutes_east: Minute
   ] {
     expect read_line(offset.format(pattern, Moment.from_seconds(seconds))) == seconds
   }
+}
+
+test "what any place's clocks have ever shown is read as that instant, or its zone is refused" {
+  var misread = Set<Text>()
+  for name in tzdata.names() {
+    place = tzdata.load(name) else panic("the database lists this name")
+    var at = Moment.from_seconds(-5_000_000_000)  // In 1811, before any place had a zone.
+    while at.seconds() < 2_000_000_000 {
+      line = place.format("%F %T %Z", at)
+      is_right = (read_line(line) == at.seconds()) catch problem {
+        problem is :ambiguous_zone | :unknown_zone
+      }
+
+      if not is_right { misread.add(place.offset_at(at).name) }
+      at = place.next_change(at) else break
+    }
+  }
+
+  expect misread.keys().sorted() == []
 }
 
 test "a real date with a good zone is read rightly, or else only its form is blamed" (
