@@ -4,7 +4,6 @@
 - **What does it mean to check an entry against the tag?** SPEC.md doesn't say. A tag marks a commit that already holds the entry, so an entry dated after its tag is refused, even by a second. A tag may be any amount later than its entry. A project that dates an entry ahead, for a planned release, and tags sooner is refused.
 - **Should one bad entry block every version?** Here it does. An unreadable, future or misplaced date anywhere in the changelog refuses the release, since its order can't be vouched for otherwise. Old changelogs often have such a slip, and their lookup then has to yield only the newer entries.
 - **What if there's no entry for the version?** The tag decides, and with no tag the newest file time does. File times differ between checkouts, so a packager may prefer to give none.
-- **Does a meaning from before 1970 make an abbreviation ambiguous?** Here it doesn't, since no release is that old. `HST`, `NZST`, `WEST` and `WET` once had other offsets, and are read with today's even in a date from that time.
 
 ## Rules that must always hold
 1. My timestamp is never later than the current time that I supplied.

@@ -54,7 +54,7 @@ The result has the `seconds`, the entry, tag or file that it was `decided_by`, a
 
 A date may come after Debian's ` -- Name <address>`, RPM's `*`, git's `Date:` or a Markdown heading's `## [1.2.0] -`. Seconds are optional, and may have a fraction after a point or a comma. There's no 12-hour clock.
 
-A zone is an offset (`+01`, `+0100`, `+01:00`) or an abbreviation with one meaning, such as `Z`, `UTC`, `GMT`, `CET` or `JST`. `EST`, `CST`, `PST`, `IST` and `BST` each have several, and dates/zones.stet has both lists. A day alone, such as `2027-01-07`, has no zone and is refused.
+A zone is an offset (`+01`, `+0100`, `+01:00`) or an abbreviation with one meaning, such as `Z`, `UTC`, `GMT`, `CET` or `JST`. `EST`, `CST`, `PST`, `IST` and `BST` each have several, and dates/zones.stet has both lists. `HST`, `NZST`, `WEST` and `WET` once had other offsets, so they're ambiguous in a date before 1970. A day alone, such as `2027-01-07`, has no zone and is refused.
 
 ## Demo
 demo/main.stet has lookups that read a Debian changelog and real files' times.
@@ -81,12 +81,13 @@ The compiler checks that the lookups can't write, and that the package uses no p
 
 ### Where the proofs stop
 - **At your lookups.** Stet proves a function that takes closures only for those that it's passed, which is why `stet prove` says that the claim in `resolve` holds "only for the closures and arguments that this program passes". The two files above pass lookups that stand for any answer, and one type of failure, with any version and time. Your own closures and failure types aren't part of that proof. To have it checked on them, put a claim on your function that calls `resolve`. Nothing says that a lookup's answers are true to your files, or that it returns without a panic.
-- **At the tables.** The proofs take each abbreviation's offset, the weekdays' names and which words can't begin an author as given. Whether an abbreviation has a meaning that the tz database, git and PostgreSQL all lack is a judgment, which nothing checks.
+- **At the tables.** The proofs take each abbreviation's offset, which of them had another before 1970, the weekdays' names and which words can't begin an author as given. Whether an abbreviation has a meaning that the tz database, git and PostgreSQL all lack is a judgment, which nothing checks.
 - **At a line that's in none of the forms.** It's proved to be refused, as `:unknown_form` or `:missing_zone`, but not which.
 - **At the values.** No proof covers the text that a `Resolution` or a `Refusal` prints.
 
 ## What's only tested
 - The abbreviations' offsets. `Z`, `z` and `UT` are UTC, and each of the others has to be in the tz database, with no other offset from 1970 on. None may have another in git or PostgreSQL (dates/other_meanings.txt).
+- Which abbreviations had another offset before 1970, against the tz database.
 - The weekdays' names.
 - Telling an author after a Unix date from a second zone, or a word such as `PM`.
 - That a day alone is reported as `:missing_zone`, and any other line in none of the forms as `:unknown_form`.

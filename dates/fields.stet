@@ -4,7 +4,7 @@ import time { month_names }
 import ./calendar { count_days, days_since_epoch, month_length }
 import ./digits { has_pair, pair, read_pair }
 import ./problem { DateProblem }
-import ./zones { is_ambiguous, is_zone, read_zone, seconds_east }
+import ./zones { had_other_offset, is_ambiguous, is_zone, read_zone, seconds_east }
 
 // The parts of a date, as they were written. The zone is empty if there was none.
 pub data Fields { year: [u8], month: [u8], day: [u8], clock: [u8], zone: [u8] }
@@ -41,6 +41,11 @@ pub spec fn Fields.is_well_formed(self) -> Bool {
   is_year(@year) and is_month(@month) and is_day(@day) and is_clock(@clock)
 }
 
+// Whether the zone could have meant more than one offset in this year.
+pub spec fn Fields.has_ambiguous_zone(self) -> Bool {
+  is_ambiguous(@zone) or (year_number(@year) < 1970 and had_other_offset(@zone))
+}
+
 // Whether the fields give a real day, a time of day and a zone with one meaning.
 pub spec fn Fields.is_valid(self) -> Bool {
   @is_well_formed()
@@ -50,6 +55,7 @@ pub spec fn Fields.is_valid(self) -> Bool {
     and pair(@clock, 3) <= 59
     and pair(@clock, 6) <= 59
     and is_zone(@zone)
+    and not @has_ambiguous_zone()
 }
 
 // The instant that valid fields stand for, in seconds since the epoch.
@@ -59,14 +65,14 @@ pub spec fn Fields.instant(self) -> Int {
     - seconds_east(@zone)
 }
 
-// Whether this is what's wrong with the fields. If the zone is bad, the numbers aren't looked at.
+// Whether this is what's wrong with the fields. A bad zone comes before a number out of range.
 pub spec fn Fields.has_problem(self, problem: DateProblem) -> Bool {
   if not @is_well_formed() { return problem is :unknown_form }
   match problem {
     :missing_zone => @zone.is_empty()
-    :ambiguous_zone => is_ambiguous(@zone)
+    :ambiguous_zone => @has_ambiguous_zone()
     :unknown_zone => not is_zone(@zone) and not @zone.is_empty() and not is_ambiguous(@zone)
-    :no_such_date => is_zone(@zone) and not @is_valid()
+    :no_such_date => is_zone(@zone) and not @has_ambiguous_zone() and not @is_valid()
     :unknown_form => false
   }
 }
@@ -75,7 +81,7 @@ pub fn Fields.read(self) -> Int {
   claim succeeds == @is_valid()
   claim if succeeds { result == @instant() }
   claim if @is_well_formed() and @zone.is_empty() { fails DateProblem.missing_zone }
-  claim if @is_well_formed() and is_ambiguous(@zone) { fails DateProblem.ambiguous_zone }
+  claim if @is_well_formed() and @has_ambiguous_zone() { fails DateProblem.ambiguous_zone }
   claim if fails problem { @has_problem(problem) }
 
   // A year of four digits keeps the date well inside a Moment's range.
@@ -84,6 +90,7 @@ pub fn Fields.read(self) -> Int {
   (year, month, day) = read_day(@year, @month, @day) else fail DateProblem.unknown_form
   (hour, minute, second) = read_clock(@clock) else fail DateProblem.unknown_form
   east = read_zone(@zone)
+  if year < 1970 and had_other_offset(@zone) { fail DateProblem.ambiguous_zone }
   days = count_days(year, month, day) else fail DateProblem.no_such_date
   if hour > 23 or minute > 59 or second > 59 { fail DateProblem.no_such_date }
   86_400 * days + 3600 * hour + 60 * minute + second - east

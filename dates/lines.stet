@@ -3,7 +3,6 @@
 import ./fields { Fields }
 import ./forms { find_fields, is_day_alone, is_written }
 import ./problem { DateProblem }
-import ./zones { is_ambiguous }
 
 // Whether the line writes a date with these fields.
 pub spec fn has_fields(line: [u8], fields: Fields) -> Bool {
@@ -55,7 +54,7 @@ pub fn read_line(line: Str) -> Int fails DateProblem {
   claim every fields: Fields {
     if has_fields(line, fields) and fields.is_well_formed() {
       (if fields.zone.is_empty() { fails DateProblem.missing_zone })
-        and (if is_ambiguous(fields.zone) { fails DateProblem.ambiguous_zone })
+        and (if fields.has_ambiguous_zone() { fails DateProblem.ambiguous_zone })
     }
   }
 

@@ -39,6 +39,11 @@ table meaning_of(abbreviation: [u8]) -> Meaning {
   else                               => :unknown
 }
 
+// Whether an abbreviation that has an offset above also stood for another one before 1970.
+pub fn had_other_offset(abbreviation: [u8]) -> Bool {
+  abbreviation is "HST" | "NZST" | "WEST" | "WET"
+}
+
 // An offset is a sign and then hh, hhmm or hh:mm.
 spec fn is_offset(zone: [u8]) -> Bool {
   has_pair(zone, 1)
