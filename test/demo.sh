@@ -42,3 +42,12 @@ touch -m -d 2200-01-01T00:00:00Z "$two_lines"
 expect 1 "" \
   "error: the file new\\x0aline at 7258118400 is in the future" \
   2.0-1 changelog old.c "$two_lines"
+
+# An entry whose heading can't be read may be the release's, so no other source stands in for it.
+sed 's/(1.1-1) unstable;/(1.1-1) unstable/' changelog > damaged
+no_heading="error: changelog entry 1 has no readable heading, and may be for this version"
+expect 1 "" "$no_heading" 1.1-1 damaged old.c
+expect 1 "" "$no_heading" "" damaged old.c
+expect 0 SOURCE_DATE_EPOCH=1780315200 \
+  "chose \"1780315200, from changelog entry 2 (1.0-1); there's no tag; file times weren't needed\"" \
+  1.0-1 damaged old.c
