@@ -51,3 +51,20 @@ expect 1 "" "$no_heading" "" damaged old.c
 expect 0 SOURCE_DATE_EPOCH=1780315200 \
   "chose \"1780315200, from changelog entry 2 (1.0-1); there's no tag; file times weren't needed\"" \
   1.0-1 damaged old.c
+
+# No slip in a heading, outside its version, gives the release another timestamp.
+for release in 1.1-1:1793608200 1.0-1:1780315200; do
+  version=${release%:*}
+  heading=$(grep -F "($version)" changelog)
+  for at in $(seq 0 $((${#heading} - 1))); do
+    for slip in "" " " x; do
+      sed "/($version)/s/^\(.\{$at\}\)./\1$slip/" changelog > damaged
+      grep -qF "$version" damaged || continue
+      output=$(./demo "$version" damaged old.c 2> log) && code=0 || code=$?
+      case "$code | $output" in
+        "0 | SOURCE_DATE_EPOCH=${release#*:}" | "1 | ") ;;
+        *) printf 'got %s from\n%s\n' "$code | $output" "$(grep -F "$version" damaged)"; exit 1 ;;
+      esac
+    done
+  done
+done
