@@ -17,6 +17,25 @@ Options is cli.Cli {
   version as "VERSION", changelog as "CHANGELOG", files as "FILE"
 }
 
+data NoHeading { index: Size }
+
+NoHeading is Shown {
+  fn text(self) -> Text {
+    "changelog entry {@index + 1} has no readable heading, and may be for this version"
+  }
+}
+
+// Fails if an entry with no heading may be the release's, since another source would then decide.
+fn entries_for(version: Str, changelog: Str) -> List<Entry> {
+  entries = debian_entries(changelog)
+  is_listed = not version.is_empty() and entries.any(entry => entry.version == version)
+  if not is_listed and entries.find_where(entry => entry.version.is_empty()) is some(index) {
+    fail NoHeading { index }
+  }
+
+  entries
+}
+
 // An entry runs from a heading, "name (version) suite; urgency=low", to a " -- " trailer. One that
 // lacks either is kept, so that its date is still checked or its lack of one is reported.
 fn debian_entries(changelog: Str) -> List<Entry> {
@@ -53,7 +72,7 @@ fn main() -> u8 {
   resolution = sourcedate.resolve(
     options.version,
     Clock.now(),
-    entries: () => debian_entries(io.read_text(options.changelog.path())),
+    entries: () => entries_for(options.version, io.read_text(options.changelog.path())),
     tag_date: () => options.tag_date,
     files: () => options.files.map(file_time),
   )
