@@ -38,12 +38,12 @@ test "no abbreviation is given an offset if another program gives it a different
   expect guessed == []
 }
 
-// Each abbreviation in the tz database, with the offsets that it has stood for since 1970.
-fn offsets_in_use() -> Map<Text, Set<Int>> {
+// Each abbreviation in the tz database, with the offsets that it has stood for since `start`.
+fn offsets_in_use(start: Moment = Moment.epoch()) -> Map<Text, Set<Int>> {
   var offsets = Map<Text, Set<Int>>()
   for name in tzdata.names() {
     place = tzdata.load(name) else panic("the database lists this name")
-    var at = Moment.epoch()
+    var at = start
     while at.seconds() < 2_000_000_000 {
       offset = place.offset_at(at)
       offsets.get_or_insert(offset.name, Set()).add(offset.seconds)
@@ -66,5 +66,12 @@ test "an abbreviation has the offset that it has had everywhere since 1970" {
 test "an abbreviation that the tz database gives two offsets is refused as ambiguous" {
   for name, offsets in offsets_in_use() {
     if offsets.size > 1 { expect read_zone(name) fails :ambiguous_zone }
+  }
+}
+
+test "an abbreviation is only refused before 1970 if it has had another offset" {
+  ever_used = offsets_in_use(Moment.from_seconds(-5_000_000_000))
+  for name in accepted_abbreviations {
+    expect had_other_offset(name) == (ever_used.get(name) is some(offsets) and offsets.size > 1)
   }
 }
