@@ -47,6 +47,7 @@ test "a day isn't said to lack a zone if a time follows it" {
   line = each(
     "2027-01-07 09:30 +0100 Ann <ann@example.org>",
     "7 Jan 2027 at 09:30 +0100",
+    "2027-01-07 0930 MEZ Ann <ann@example.org>",
     "2027-01-07 Thu 09:30 +0100 Ann <ann@example.org>",
     "* Thu Jan 07 2027 at 09:30 CET Ann <ann@example.org> - 1.2-1",
   )
