@@ -22,7 +22,7 @@ fn main() {
 ```
 
 ## The lookups
-Each is a `readonly fn`, so it may read files but can't change them. Each is asked at most once, and its own failure passes through to you. The first of these that has a date decides.
+Each is a `readonly fn`, so it may read files but can't change them. Nor can it start a program, so ask git for the tag's date before you call `resolve`. Each is asked at most once, and its own failure passes through to you. The first of these that has a date decides.
 
 | Lookup | What it returns |
 |-|-|
@@ -67,7 +67,7 @@ For any answers that the lookups give, and with dates cut to whole seconds (prov
 - The timestamp is never later than the current time, or than the tag. Two builders whose clocks differ never get different timestamps or records.
 - An entry or a tag in the future gives no timestamp, and nor does a file in the future when files are asked for.
 - If the changelog's dates contradict its order there's no timestamp, and the first contradiction is reported, unless an unreadable date comes before it.
-- A date line is accepted exactly when it's in one of the forms, with a real day, time and zone. It then has one reading, and gives that instant. A date and time in one of the forms that has no zone, or one of the 22 ambiguous abbreviations, is refused for that reason. If its day or its time is misspelled, it's refused as an unknown form. No abbreviation is accepted but the 28 that are listed, and the months' names are those in Stet's std.
+- A date line is accepted exactly when it's in one of the forms, with a real day, time and zone. It then has one reading, and gives that instant. A date and time in one of the forms that has no zone, or one of the 22 ambiguous abbreviations, is refused for that reason. A line is only told that its zone is unknown or ambiguous, or that there's no such date, if its day and time are spelled as a form has them. No abbreviation is accepted but the 28 that are listed, and the months' names are those in Stet's std.
 - The timestamp is the date of the source that the record names, a source only decides if those before it have no date, and the record of the others is true.
 - A release is only refused if one of the cases in the table of refusals applies. The `Refusal` gives a true reason, and names the right sources and dates. Of several faults, it's the first in the order that's given above that table.
 - The package's own code never panics, and always ends.
@@ -90,7 +90,7 @@ The compiler checks that the lookups can't write, and that the package uses no p
 - Which abbreviations had another offset before 1970, against the tz database.
 - The weekdays' names.
 - Telling an author after a Unix date from a second zone, or a word such as `PM`.
-- That a day alone is reported as `:missing_zone`, and any other line in none of the forms as `:unknown_form`.
+- That a day alone is reported as `:missing_zone`, and any other line in none of the forms as `:unknown_form`. An abbreviation that isn't listed can't be told from an author's name there, or after a Unix date.
 - The wording of every message (tests/messages.tests).
 - Which file is named if several are the newest, and which two entries if a version has more than two.
 - That each lookup is still declared `readonly`, so that one which writes a file doesn't compile (test/readonly.sh).
