@@ -1,12 +1,8 @@
 # Notes
 
 ## Open questions
-- **What does it mean to check an entry against the tag?** SPEC.md doesn't say. A tag marks a commit that already holds the entry, so an entry dated after its tag is refused, even by a second. A tag may be any amount later than its entry. A project that dates an entry ahead, for a planned release, and tags sooner is refused.
-- **Should one bad entry block every version?** Here it does. An unreadable, future or misplaced date anywhere in the changelog refuses the release, since its order can't be vouched for otherwise. Of 658 packages' Debian changelogs that were tried, 91 have such a slip, and their lookup then has to yield only the newer entries.
 - **What if there's no entry for the version?** The tag decides, and with no tag the newest file time does. File times differ between checkouts, so a packager may prefer to give none. A version that's misspelled, such as `v1.1` for `1.1`, has no entry either, and only the record shows it. The alternative is to refuse a version that a changelog with entries lacks.
-- **Does a fraction of a second count?** Here it's dropped before times are compared. So an entry that's 0.9 s ahead of the current time can be accepted, and so can two that are out of order within one second. Neither changes the timestamp. Counting it would refuse an entry whose tag is from the same second, since git keeps no fractions.
 - **Should a date before 1970 be refused?** Here it gives a negative timestamp, so a year that's mistyped as `0226` is accepted in the oldest entry, whatever its tag says. The alternative is to refuse one that would decide.
-- **Should a leap second (`23:59:60`) or `24:00:00` be read?** Here both are refused as no such time, though ISO 8601 has them. The alternative is to read both as the next midnight.
 
 ## Rules that must always hold
 1. My timestamp is never later than the current time that I supplied.
@@ -18,6 +14,10 @@
 7. A refusal gives a true reason, and names the right sources and dates. So does the message in my log.
 
 ## Other rules
+- An entry that's dated after its tag is refused, even by a second. A tag may be any amount later than its entry.
+- One unreadable, future or misplaced date, anywhere in the changelog, blocks every version.
+- Fractions of a second are dropped before times are compared.
+- `23:59:60` and `24:00:00` are refused, as no such time.
 - Entries with the same date are in order.
 - If several files are the newest, the first is named. If a version has more than two entries, its first and last are named.
 - A weekday has to be a weekday's name, but isn't compared with the date. Real changelogs get it wrong, and it changes no timestamp.

@@ -28,6 +28,17 @@ test "an entry may be as late as its tag, but no later" {
     and tag.seconds == new_year - 1
 }
 
+test "fractions of a second are dropped before times are compared" {
+  // The first entry is after the current time and the tag, and the second is later still.
+  close: List<Entry> = [
+    Entry { version: "2", date_line: "2027-01-07T08:30:00.5Z" },
+    Entry { version: "1", date_line: "2027-01-07T08:30:00.9Z" },
+  ]
+
+  found = resolve("2", now, () => copy close, () => "2027-01-07T08:30:00.1Z", () => [])
+  expect found.seconds == now.seconds()
+}
+
 test "the tag decides if there's no entry" {
   found = with_tag("1.2", "2027-01-07T08:30:00Z")
   expect found.seconds == now.seconds() and found.decided_by == :tag
