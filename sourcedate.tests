@@ -74,6 +74,24 @@ test "a file in the future is refused, and an older one doesn't stand in" {
   })
 }
 
+// Resolves a version from a changelog of 1.1 and 1.0, with no tag.
+fn from_tarball(version: Str, files: [FileTime]) -> Resolution {
+  resolve(version, now, () => releases, () => none, () => copy files)
+}
+
+const releases: List<Entry> = [
+  Entry { version: "1.1", date_line: "2026-11-02T09:30:00+01:00" },
+  Entry { version: "1.0", date_line: "2026-06-01T12:00:00Z" },
+]
+
+fn file_at(seconds: i32) -> FileTime {
+  FileTime { path: "a.c", modified: Moment.from_seconds(seconds) }
+}
+
+test "a version that the changelog lacks doesn't get a file's time" {
+  expect from_tarball("v1.1", [file_at(each(1_799_000_000, 1_799_100_000))]) fails
+}
+
 data NoChangelog {}
 data NoRepository {}
 data NoFiles {}
