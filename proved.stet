@@ -150,3 +150,24 @@ pub proof fn builders_agree(
     resolve_answers(version, later, entries, tag, files) == first
   }
 }
+
+// Two copies of the same sources have different file times. If the changelog has any entries, both
+// get the same timestamp and record, or else the same refusal.
+pub proof fn copies_agree(
+  version: Str,
+  now: Moment,
+  entries: [Entry],
+  tag: Text?,
+  files: [FileTime],
+  other_files: [FileTime],
+) {
+  require entries.size > 0
+
+  claim if resolve_answers(version, now, entries, tag, files) returns first {
+    resolve_answers(version, now, entries, tag, other_files) returns second and second == first
+  }
+
+  claim if resolve_answers(version, now, entries, tag, files) fails first {
+    resolve_answers(version, now, entries, tag, other_files) fails second and second == first
+  }
+}
