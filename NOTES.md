@@ -1,7 +1,6 @@
 # Notes
 
 ## Open questions
-- **What if there's no entry for the version?** The tag decides, and with no tag the newest file time does. File times differ between checkouts, so a packager may prefer to give none. A version that's misspelled, such as `v1.1` for `1.1`, has no entry either, and only the record shows it. The alternative is to refuse a version that a changelog with entries lacks.
 - **Should a date before 1970 be refused?** Here it gives a negative timestamp, so a year that's mistyped as `0226` is accepted in the oldest entry, whatever its tag says. The alternative is to refuse one that would decide.
 
 ## Rules that must always hold
@@ -12,6 +11,7 @@
 5. My timestamp is the date of the source that the record names, and an entry that decides is my version's and isn't later than its tag.
 6. The same answers from the lookup give me the same result, and the lookup can't change my sources.
 7. A refusal gives a true reason, and names the right sources and dates. So does the message in my log.
+8. If my changelog has any entries, my files' times never change my answer.
 
 ## Other rules
 - An entry that's dated after its tag is refused, even by a second. A tag may be any amount later than its entry.

@@ -22,13 +22,13 @@ fn main() {
 ```
 
 ## The lookups
-Each is a `readonly fn`, so it may read files but can't change them. Nor can it start a program, so ask git for the tag's date before you call `resolve`. Each is asked at most once, and its own failure passes through to you. The first of these that has a date decides.
+Each is a `readonly fn`, so it may read files but can't change them. Nor can it start a program, so ask git for the tag's date before you call `resolve`. Each is asked at most once, and its own failure passes through to you. The version's entry decides, and failing that the tag. File times only decide if there's no tag and the changelog has no entries at all.
 
 | Lookup | What it returns |
 |-|-|
 | `entries` | An `Entry { version, date_line }` for each changelog entry, newest first. Leave out an "Unreleased" section. Versions are matched exactly, so `v1.1` isn't `1.1`. |
 | `tag_date` | The date of the release's tag as text, or `none` if there's no tag. |
-| `files` | A `FileTime { path, modified }` for each tracked file, of which the newest decides. It's only asked if there's no entry and no tag. File times differ between checkouts, so return `[]` to rule them out. |
+| `files` | A `FileTime { path, modified }` for each tracked file, of which the newest decides. It's only asked if there are no entries and no tag. File times differ between checkouts, so return `[]` to rule them out. |
 
 The result has the `seconds`, the entry, tag or file that it was `decided_by`, and a `set_aside` list that says what became of the other two sources. It prints as one line, for a build's log. Give it to `Log.line`, which escapes any line break in a version or a path.
 
@@ -42,7 +42,8 @@ The result has the `seconds`, the entry, tag or file that it was `decided_by`, a
 | `:in_future(dated)` | Any entry, the tag, or the file that would decide is later than the current time. |
 | `:repeated_version(first, second)` | The version has more than one entry. |
 | `:later_than_tag(entry, tag)` | The version's entry is dated after its tag. |
-| `:no_source` | There's no entry, no tag and no file. |
+| `:unlisted_version(version, top)` | The changelog has entries, but none for the version, and there's no tag. `top` is its top entry. |
+| `:no_source` | There are no entries, no tag and no files. |
 
 ## Date lines
 | Form | Examples |
@@ -65,6 +66,7 @@ demo/main.stet has lookups that read a Debian changelog and real files' times.
 ## What's proved
 For any answers that the lookups give, and with dates cut to whole seconds (proved.stet, and the claims beside the code):
 - The timestamp is never later than the current time, or than the tag. Two builders whose clocks differ never get different timestamps or records.
+- If the changelog has any entries, the files' times never change the timestamp, the record or the refusal.
 - An entry or a tag in the future gives no timestamp, and nor does a file in the future when files are asked for.
 - If the changelog's dates contradict its order there's no timestamp, and the first contradiction is reported, unless an unreadable date comes before it.
 - A date line is accepted exactly when it's in one of the forms, with a real day, time and zone. It then has one reading, and gives that instant. A date and time in one of the forms that has no zone, or one of the 22 ambiguous abbreviations, is refused for that reason. A line is only told that its zone is unknown or ambiguous, or that there's no such date, if its day and time are spelled as a form has them. No abbreviation is accepted but the 28 that are listed, and the months' names are those in Stet's std.
@@ -73,7 +75,7 @@ For any answers that the lookups give, and with dates cut to whole seconds (prov
 - The package's own code never panics, and always ends.
 
 For lookups that ask the outside world, and so may fail or answer differently each time (proved_lookups.stet):
-- Each is asked at most once, and the files only if there's no entry and no tag.
+- Each is asked at most once, and the files only if there are no entries and no tag.
 - A lookup's failure reaches the caller.
 - Otherwise the result or the refusal depends only on the version, the current time and the answers, and all the rules above hold of it.
 

@@ -44,7 +44,7 @@ spec fn is_true(
   tag: Text?,
   files: [FileTime],
 ) -> Bool {
-  are_files_needed = not has_entry(entries, version) and tag is none
+  are_files_needed = entries.is_empty() and tag is none
   match refusal {
     :unreadable(:entry(_, _), _) | :out_of_order(_, _) => is_first_fault(refusal, entries)
     :unreadable(:tag, problem) =>
@@ -60,6 +60,12 @@ spec fn is_true(
       and is_entry(written, entries, index)
       and is_tag(tagged, tag)
       and written.seconds > tagged.seconds
+    :unlisted_version(asked, top) => asked == version
+      and not has_entry(entries, version)
+      and tag is none
+      and entries.size > 0
+      and top is :entry(0, name)
+      and name == entries[0].version
     :no_source => are_files_needed and files.is_empty()
   }
 }
@@ -78,7 +84,7 @@ pub fn resolve_answers(
       and if tag is some(line) {
         is_good_tag(line, entries, version, now)
       } else {
-        has_entry(entries, version) or are_good_files(files, now)
+        has_entry(entries, version) or (entries.is_empty() and are_good_files(files, now))
       })
 
   // Nothing is stamped later than now, or later than its tag.
@@ -105,6 +111,8 @@ pub fn resolve_answers(
       } else {
         succeeds or fails :later_than_tag(_, _)
       }
+    } else if entries.size > 0 and not has_entry(entries, version) {
+      fails :unlisted_version(_, _)
     }
   }
 
@@ -124,7 +132,7 @@ pub fn resolve_answers(
         and tag is some(line)
         and result.seconds == date_in(line)
         and result.set_aside is [:no_entry, :files_not_needed]
-      :file(_) => not has_entry(entries, version)
+      :file(_) => entries.is_empty()
         and tag is none
         and is_newest(Dated { origin: result.decided_by, seconds: result.seconds }, files)
         and result.set_aside is [:no_entry, :no_tag]

@@ -26,15 +26,12 @@ spec fn were_answers(entries: [Entry], tag: Text?, files: [FileTime]) -> Bool {
 }
 
 pub fn resolve_sources(version: Str, now: Moment) -> Resolution {
-  // Each lookup is asked at most once, and the files only if there's no entry and no tag.
+  // Each lookup is asked at most once, and the files only if there are no entries and no tag.
   claim Sources.entries.calls.size <= 1
   claim Sources.tag_date.calls.size <= 1
   claim Sources.files.calls.size <= 1
   claim before Sources.files() {
-    Sources.tag_date returned none
-      and any Sources.entries() returned entries {
-        every entry in entries { entry.version != version }
-      }
+    Sources.tag_date returned none and any Sources.entries() returned entries { entries.is_empty() }
   }
 
   // A lookup's failure reaches the caller, so it's never taken to mean that there's no date.

@@ -18,6 +18,9 @@ pub type Refusal =
   | repeated_version(Origin, Origin)
   // The release's entry is dated after the tag that should already hold it.
   | later_than_tag(Dated, Dated)
+  // The changelog has entries, but none for this version, and there's no tag. The origin is its top
+  // entry.
+  | unlisted_version(Text, Origin)
   | no_source
 
 Origin is Shown {
@@ -42,6 +45,8 @@ Refusal is Shown {
       :out_of_order(above, below) => "{below} is later than {above}, which is above it"
       :repeated_version(first, second) => "{first} and {second} are both for this version"
       :later_than_tag(entry, tag) => "{entry} is later than {tag}"
+      :unlisted_version(version, top) =>
+        "version {version} has no entry and no tag; the top entry is {top}"
       :no_source => "no source has a date for this version"
     }
   }

@@ -23,12 +23,12 @@ pub type Refusal = refusal.Refusal
 pub type DateProblem = problem.DateProblem
 
 // Returns the timestamp of a release. The changelog's entry for `version` decides, failing that the
-// tag, and failing that the newest file. Each lookup is asked at most once, and if it fails, then
-// so does this call.
+// tag. The newest file only decides if there's no tag and the changelog has no entries at all. Each
+// lookup is asked at most once, and if it fails, then so does this call.
 //
 // `entries` returns the changelog's entries from the top of the file, which is the newest first.
 // `tag_date` returns the date of the release's tag, or none if it has no tag.
-// `files` returns the times of the tracked files, and is only asked if there's no entry and no tag.
+// `files` returns the times of the tracked files, and is only asked if they would decide.
 pub fn resolve<E>(
   version: Str,
   now: Moment,
@@ -38,7 +38,8 @@ pub fn resolve<E>(
 ) -> Resolution fails Refusal | E uses nothing {
   claim if succeeds { Moment.from_seconds(result.seconds) <= now }
 
-  entry = pick_entry(entries(), version, now)
+  listed = entries()
+  entry = pick_entry(listed, version, now)
   tag = read_tag(tag_date(), now)
   match (entry, tag) {
     (some(written), some(tagged)) => {
@@ -48,6 +49,11 @@ pub fn resolve<E>(
     (some(written), none) => decided(written, [:no_tag, :files_not_needed])
     (none, some(tagged)) => decided(tagged, [:no_entry, :files_not_needed])
     (none, none) => {
+      // The version may be misspelled, and file times differ between copies of the sources.
+      if listed.first() is some(top) {
+        fail Refusal.unlisted_version(version, :entry(0, top.version))
+      }
+
       newest = newest_file(files(), now) else fail Refusal.no_source
       decided(newest, [:no_entry, :no_tag])
     }

@@ -52,15 +52,15 @@ test "a bad tag is refused, whether or not there's an entry" {
   expect with_tag(version, "2027-01-02 08:30:00 CST") fails :unreadable(:tag, :ambiguous_zone)
 }
 
-expect with_tag("1.2", none) fails :no_source
-
 fn with_files(files: [FileTime]) -> Resolution {
-  resolve("1.2", now, () => entries, () => none, () => copy files)
+  resolve("1.2", now, () => [], () => none, () => copy files)
 }
+
+expect with_files([]) fails :no_source
 
 fn file(path: Str, age: Duration) -> FileTime { FileTime { path, modified: now - age } }
 
-test "the newest file decides if there's no entry and no tag" {
+test "the newest file decides if there are no entries and no tag" {
   found =
     with_files([file("old.c", 9h), file("new.c", 1.5s), file("twin.c", 1.5s), file("a.c", 1h)])
   expect found.seconds == now.seconds() - 2 and found.decided_by == :file("new.c")
@@ -74,11 +74,6 @@ test "a file in the future is refused, and an older one doesn't stand in" {
   })
 }
 
-// Resolves a version from a changelog of 1.1 and 1.0, with no tag.
-fn from_tarball(version: Str, files: [FileTime]) -> Resolution {
-  resolve(version, now, () => releases, () => none, () => copy files)
-}
-
 const releases: List<Entry> = [
   Entry { version: "1.1", date_line: "2026-11-02T09:30:00+01:00" },
   Entry { version: "1.0", date_line: "2026-06-01T12:00:00Z" },
@@ -88,8 +83,45 @@ fn file_at(seconds: i32) -> FileTime {
   FileTime { path: "a.c", modified: Moment.from_seconds(seconds) }
 }
 
+fn with_sources(
+  version: Str,
+  listed: [Entry],
+  tag: Text? = none,
+  files: [FileTime] = [],
+) -> Resolution {
+  resolve(version, now, () => copy listed, () => tag, () => copy files)
+}
+
 test "a version that the changelog lacks doesn't get a file's time" {
-  expect from_tarball("v1.1", [file_at(each(1_799_000_000, 1_799_100_000))]) fails
+  files: List<FileTime> = each([file_at(1_799_000_000)], [file_at(1_799_100_000)], [])
+  expect with_sources("v1.1", releases, none, files) fails :unlisted_version(
+    "v1.1",
+    :entry(0, "1.1"),
+  )
+}
+
+test "a version that the changelog lacks is refused without asking for the files" {
+  expect resolve(
+    "v1.1",
+    now,
+    () => releases,
+    () => none,
+    () => fail NoFiles {},
+  ) fails Refusal.unlisted_version("v1.1", :entry(0, "1.1"))
+}
+
+test "a version that the changelog lacks still gets its tag's date" {
+  found = with_sources("v1.1", releases, "2026-11-02 10:00:00 +0100", [file_at(1_799_000_000)])
+  expect found.seconds == 1_793_610_000 and found.decided_by == :tag
+}
+
+test "any version gets a file's time if the changelog has no entries" {
+  found = with_sources("v1.1", [], none, [file_at(1_799_000_000)])
+  expect found.seconds == 1_799_000_000 and found.decided_by == :file("a.c")
+}
+
+test "a fault in the changelog's dates is reported before a version that it lacks" {
+  expect with_sources("v1.1", releases.reversed()) fails :out_of_order(_, _)
 }
 
 data NoChangelog {}
@@ -113,7 +145,7 @@ test "a lookup's failure reaches the caller, and no other source is tried" {
     () => fail NoRepository {},
     () => copy files,
   ) fails NoRepository {}
-  expect resolve("1.2", now, () => entries, () => none, () => fail NoFiles {}) fails NoFiles {}
+  expect resolve("1.2", now, () => [], () => none, () => fail NoFiles {}) fails NoFiles {}
 }
 
 port Sources {
@@ -122,10 +154,13 @@ port Sources {
   files() readonly -> List<FileTime>
 }
 
-type FakeSources { tag: Text? = none }
+type FakeSources { has_entries: Bool = true, tag: Text? = none }
 
 FakeSources is Sources {
-  fn entries(self) -> List<Entry> { entries }
+  fn entries(self) -> List<Entry> {
+    if @has_entries { entries } else { [] }
+  }
+
   fn tag_date(self) -> Text? { @tag }
   fn files(self) -> List<FileTime> { [file("a.c", 1h)] }
 }
@@ -133,6 +168,7 @@ FakeSources is Sources {
 test "each lookup is asked once, and the files only as a last resort"
     with Sources = FakeSources {} {
   version = each("1.1", "1.2")
+  Sources.has_entries = each(true, false)
   Sources.tag = each(none, some("2027-01-01T00:05:00Z"))
   _ = resolve(
     version,
@@ -140,9 +176,13 @@ test "each lookup is asked once, and the files only as a last resort"
     () => Sources.entries(),
     () => Sources.tag_date(),
     () => Sources.files(),
-  )
+  ) catch :unlisted_version(_, _) {
+    expect version == "1.2" and Sources.has_entries and Sources.tag is none
+  }
+
   expect Sources.entries.calls.size == 1 and Sources.tag_date.calls.size == 1
-  expect Sources.files.calls.size == if version == "1.2" and Sources.tag is none { 1 } else { 0 }
+  expect Sources.files.calls.size
+    == if not Sources.has_entries and Sources.tag is none { 1 } else { 0 }
 }
 
 test "a refusal says what's wrong and where" {

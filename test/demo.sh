@@ -31,17 +31,27 @@ expect 1 "" \
 
 # A file's name can't start a line of its own in the log.
 two_lines=$(printf 'new\nline')
+: > empty
 touch -d 2001-01-01T00:00:00Z old.c
 touch -m -d 2002-01-01T00:00:00.9Z "$two_lines"
 others="the changelog has no entry for this version; there's no tag"
 expect 0 SOURCE_DATE_EPOCH=1009843200 \
   "chose \"1009843200, from the file new\\x0aline; $others\"" \
-  2.0-1 changelog old.c "$two_lines"
+  2.0-1 empty old.c "$two_lines"
 
 touch -m -d 2200-01-01T00:00:00Z "$two_lines"
 expect 1 "" \
   "error: the file new\\x0aline at 7258118400 is in the future" \
-  2.0-1 changelog old.c "$two_lines"
+  2.0-1 empty old.c "$two_lines"
+
+# A version that the changelog lacks is refused, whatever the files are, unless it has a tag.
+unlisted="error: version v1.1-1 has no entry and no tag; the top entry is changelog entry 1 (1.1-1)"
+expect 1 "" "$unlisted" v1.1-1 changelog
+expect 1 "" "$unlisted" v1.1-1 changelog old.c
+expect 1 "" "$unlisted" v1.1-1 changelog missing.c
+expect 0 SOURCE_DATE_EPOCH=1793610000 \
+  "chose \"1793610000, from the tag; the changelog has no entry for this version; file times weren't needed\"" \
+  v1.1-1 changelog old.c --tag-date "2026-11-02 10:00:00 +0100"
 
 # An entry whose heading can't be read may be the release's, so no other source stands in for it.
 sed 's/(1.1-1) unstable;/(1.1-1) unstable/' changelog > damaged

@@ -15,11 +15,16 @@ fn main() -> u8 {
   files = List.filled_by(count, i => FileTime { path: "{i}.c", modified: now - 1s * (count - i) })
 
   oldest = sourcedate.resolve("1", now, () => entries, () => none, () => files)
-  unlisted = sourcedate.resolve("0", now, () => entries, () => none, () => files)
-  Console.print("{oldest}\n{unlisted}")
-  if oldest.seconds == now.seconds() - 60 * (count - 1) and unlisted.seconds == now.seconds() - 1 {
-    0
-  } else {
-    1
+  newest_file = sourcedate.resolve("0", now, () => [], () => none, () => files)
+  unlisted = "{sourcedate.resolve("0", now, () => entries, () => none, () => files)}" catch refusal {
+    "{refusal}"
   }
+
+  Console.print("{oldest}\n{newest_file}\n{unlisted}")
+  is_right = oldest.seconds == now.seconds() - 60 * (count - 1)
+    and newest_file.seconds == now.seconds() - 1
+    and unlisted
+      == "version 0 has no entry and no tag; the top entry is changelog entry 1 ({count})"
+
+  if is_right { 0 } else { 1 }
 }

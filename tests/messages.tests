@@ -66,7 +66,12 @@ test "an entry that's later than its tag is named with both dates" {
     == "changelog entry 2 (2.0) at 200 is later than the tag at 199"
 }
 
-expect message([entry("1.0", at(100))]) == "no source has a date for this version"
+test "a version that the changelog lacks is named with the top entry" {
+  expect message([entry("3.0", at(300)), entry("1.0", at(100))])
+    == "version 2.0 has no entry and no tag; the top entry is changelog entry 1 (3.0)"
+}
+
+expect message() == "no source has a date for this version"
 
 test "a date that can't be used is named with its source and its problem" {
   (line, problem) = each(
