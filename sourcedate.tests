@@ -189,3 +189,8 @@ test "a refusal says what's wrong and where" {
   message = "{with_tag("1.1", "2026-12-31T23:59:59Z")}" catch refusal { "{refusal}" }
   expect message == "changelog entry 1 (1.1) at 1798761600 is later than the tag at 1798761599"
 }
+
+test "a year that's mistyped doesn't give a negative timestamp" {
+  only = Entry { version: "1.0", date_line: "0226-06-01T12:00:00Z" }
+  expect with_sources("1.0", [only], "2026-06-01T13:00:00Z") fails
+}
