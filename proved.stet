@@ -91,6 +91,9 @@ pub fn resolve_answers(
   claim if succeeds { result.seconds * 1_000_000 <= now.micros() }
   claim if succeeds and tag is some(line) { result.seconds <= date_in(line) }
 
+  // No build is handed a negative SOURCE_DATE_EPOCH, whichever source decides.
+  claim if succeeds { result.seconds >= 0 }
+
   // Nobody is sent to mend the wrong date, or told of a fault that isn't there.
   claim if fails refusal { is_true(refusal, version, now, entries, tag, files) }
 

@@ -37,6 +37,7 @@ pub fn resolve<E>(
   files: readonly fn() -> List<FileTime> fails E,
 ) -> Resolution fails Refusal | E uses nothing {
   claim if succeeds { Moment.from_seconds(result.seconds) <= now }
+  claim if succeeds { result.seconds >= 0 }
 
   listed = entries()
   entry = pick_entry(listed, version, now)
