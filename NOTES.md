@@ -1,7 +1,7 @@
 # Notes
 
 ## Open questions
-- **Should a date before 1970 be refused?** Here it gives a negative timestamp, so a year that's mistyped as `0226` is accepted in the oldest entry, whatever its tag says. The alternative is to refuse one that would decide.
+- **Should the demo refuse a changelog in which it finds no entry?** It only reads Debian's format, so it takes a file in any other for a changelog with no entries, and file times can then decide. The alternative is to fail unless the file is blank, which would also stop a release that has a tag.
 
 ## Rules that must always hold
 1. My timestamp is never later than the current time that I supplied.
@@ -12,6 +12,7 @@
 6. The same answers from the lookup give me the same result, and the lookup can't change my sources.
 7. A refusal gives a true reason, and names the right sources and dates. So does the message in my log.
 8. If my changelog has any entries, my files' times never change my answer.
+9. My timestamp is never negative.
 
 ## Other rules
 - An entry that's dated after its tag is refused, even by a second. A tag may be any amount later than its entry.

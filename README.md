@@ -33,7 +33,7 @@ Each is a `readonly fn`, so it may read files but can't change them. Nor can it 
 The result has the `seconds`, the entry, tag or file that it was `decided_by`, and a `set_aside` list that says what became of the other two sources. It prints as one line, for a build's log. Give it to `Log.line`, which escapes any line break in a version or a path.
 
 ## Refusals
-`resolve` fails with a `Refusal`, which prints as a message. It checks the changelog from the top, then whether it's in the future, then the version's entry, and then the tag.
+`resolve` fails with a `Refusal`, which prints as a message. It checks the changelog from the top, then whether it's in the future, then the version's entry, and then the tag. A date before 1970 is reported last.
 
 | Case | When |
 |-|-|
@@ -44,6 +44,7 @@ The result has the `seconds`, the entry, tag or file that it was `decided_by`, a
 | `:later_than_tag(entry, tag)` | The version's entry is dated after its tag. |
 | `:unlisted_version(version, top)` | The changelog has entries, but none for the version, and there's no tag. `top` is its top entry. |
 | `:no_source` | There are no entries, no tag and no files. |
+| `:before_1970(dated)` | The entry, tag or file that would decide is before 1970-01-01T00:00:00Z. Zero is a good timestamp, and a date that doesn't decide may be earlier. |
 
 ## Date lines
 | Form | Examples |
@@ -65,7 +66,7 @@ demo/main.stet has lookups that read a Debian changelog and real files' times.
 
 ## What's proved
 For any answers that the lookups give, and with dates cut to whole seconds (proved.stet, and the claims beside the code):
-- The timestamp is never later than the current time, or than the tag. Two builders whose clocks differ never get different timestamps or records.
+- The timestamp is never negative, and never later than the current time or the tag. Two builders whose clocks differ never get different timestamps or records.
 - If the changelog has any entries, the files' times never change the timestamp, the record or the refusal.
 - An entry or a tag in the future gives no timestamp, and nor does a file in the future when files are asked for.
 - If the changelog's dates contradict its order there's no timestamp, and the first contradiction is reported, unless an unreadable date comes before it.

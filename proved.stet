@@ -27,6 +27,34 @@ spec fn are_good_files(files: [FileTime], now: Moment) -> Bool {
   files.size > 0 and every file in files { file.modified.seconds() <= now.seconds() }
 }
 
+// Whether a source may decide, and no date is unreadable, in the future or contradicted.
+spec fn has_good_dates(
+  version: Str,
+  now: Moment,
+  entries: [Entry],
+  tag: Text?,
+  files: [FileTime],
+) -> Bool {
+  is_sound(entries, now)
+    and not is_repeated(entries, version)
+    and if tag is some(line) {
+      is_good_tag(line, entries, version, now)
+    } else {
+      has_entry(entries, version) or (entries.is_empty() and are_good_files(files, now))
+    }
+}
+
+// Whether the date that would decide is before 1970.
+spec fn is_too_early(version: Str, entries: [Entry], tag: Text?, files: [FileTime]) -> Bool {
+  if has_entry(entries, version) {
+    any entry in entries { entry.version == version and date_in(entry.date_line) < 0 }
+  } else if tag is some(line) {
+    date_in(line) < 0
+  } else {
+    every file in files { file.modified.micros() < 0 }
+  }
+}
+
 // Whether `dated` names the tag, and has its date.
 spec fn is_tag(dated: Dated, tag: Text?) -> Bool {
   dated.origin is :tag
@@ -67,6 +95,11 @@ spec fn is_true(
       and top is :entry(0, name)
       and name == entries[0].version
     :no_source => are_files_needed and files.is_empty()
+    :before_1970(dated) => dated.seconds < 0 and match dated.origin {
+      :entry(index, name) => name == version and is_entry(dated, entries, index)
+      :tag => not has_entry(entries, version) and is_tag(dated, tag)
+      :file(_) => are_files_needed and is_newest(dated, files)
+    }
   }
 }
 
@@ -79,13 +112,8 @@ pub fn resolve_answers(
 ) -> Resolution {
   // A release gets a timestamp exactly when it has a date, and nothing is wrong with those it has.
   claim succeeds
-    == (is_sound(entries, now)
-      and not is_repeated(entries, version)
-      and if tag is some(line) {
-        is_good_tag(line, entries, version, now)
-      } else {
-        has_entry(entries, version) or (entries.is_empty() and are_good_files(files, now))
-      })
+    == (has_good_dates(version, now, entries, tag, files)
+      and not is_too_early(version, entries, tag, files))
 
   // Nothing is stamped later than now, or later than its tag.
   claim if succeeds { result.seconds * 1_000_000 <= now.micros() }
@@ -111,13 +139,18 @@ pub fn resolve_answers(
         fails :unreadable(:tag, _)
       } else if date_in(line) > now.seconds() {
         fails :in_future(dated) and dated.origin is :tag
-      } else {
-        succeeds or fails :later_than_tag(_, _)
+      } else if not is_good_tag(line, entries, version, now) {
+        fails :later_than_tag(_, _)
       }
     } else if entries.size > 0 and not has_entry(entries, version) {
       fails :unlisted_version(_, _)
     }
   }
+
+  // A date before 1970 is reported after every other fault.
+  claim (fails :before_1970(_))
+    == (has_good_dates(version, now, entries, tag, files)
+      and is_too_early(version, entries, tag, files))
 
   // The record is true, and a source only decides if those above it have no date.
   claim if succeeds {

@@ -22,6 +22,8 @@ pub type Refusal =
   // entry.
   | unlisted_version(Text, Origin)
   | no_source
+  // Nothing else is wrong, but the date that would decide is a negative timestamp.
+  | before_1970(Dated)
 
 Origin is Shown {
   fn text(self) -> Text {
@@ -48,6 +50,7 @@ Refusal is Shown {
       :unlisted_version(version, top) =>
         "version {version} has no entry and no tag; the top entry is {top}"
       :no_source => "no source has a date for this version"
+      :before_1970(dated) => "{dated} is before 1970"
     }
   }
 }

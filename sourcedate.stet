@@ -68,5 +68,7 @@ fn read_tag(line: Text?, now: Moment) -> Dated? {
 }
 
 fn decided(take by: Dated, take set_aside: List<SetAside>) -> Resolution {
+  // Tools such as gcc don't take a negative SOURCE_DATE_EPOCH.
+  if by.seconds < 0 { fail Refusal.before_1970(by) }
   Resolution { seconds: by.seconds, decided_by: by.origin, set_aside }
 }

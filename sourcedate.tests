@@ -192,5 +192,40 @@ test "a refusal says what's wrong and where" {
 
 test "a year that's mistyped doesn't give a negative timestamp" {
   only = Entry { version: "1.0", date_line: "0226-06-01T12:00:00Z" }
-  expect with_sources("1.0", [only], "2026-06-01T13:00:00Z") fails
+  expect with_sources("1.0", [only], "2026-06-01T13:00:00Z") fails :before_1970(dated)
+    and dated == Dated { origin: :entry(0, "1.0"), seconds: -55_022_241_600 }
+}
+
+test "an entry before 1970 only stops its own version" {
+  mistyped = [releases[0], Entry { version: "1.0", date_line: "0226-06-01T12:00:00Z" }]
+  expect with_sources("1.1", mistyped).seconds == 1_793_608_200
+  expect with_sources("1.0", mistyped) fails :before_1970(dated)
+    and dated.origin == :entry(1, "1.0")
+}
+
+test "a tag is before 1970 by its instant, and no file stands in for it" {
+  expect with_sources("1.0", [], each("1970-01-01 01:00 +0100", "1969-12-31 23:00 -0100")).seconds
+    == 0
+
+  files: List<FileTime> = each([], [file_at(1_799_000_000)])
+  expect with_sources("1.0", [], "1970-01-01 00:30 +0100", files) fails :before_1970(dated)
+    and dated == Dated { origin: :tag, seconds: -1800 }
+}
+
+test "the newest file may be at zero, but no earlier" {
+  expect with_files([file_at(-5), file_at(0)]).seconds == 0
+
+  early = FileTime { path: "a.c", modified: Moment.epoch() - 500ms }
+  expect with_files([early]) fails :before_1970(dated)
+    and dated == Dated { origin: :file("a.c"), seconds: -1 }
+}
+
+test "any other refusal comes before that of a date before 1970" {
+  early = Entry { version: "1.0", date_line: "1969-06-01T12:00:00Z" }
+  expect with_sources("1.0", [early, releases[0]]) fails :out_of_order(_, _)
+  expect with_sources("1.0", [early, early]) fails :repeated_version(_, _)
+  expect with_sources("1.0", [early], "yesterday") fails :unreadable(:tag, _)
+  expect with_sources("1.0", [early], "2030-01-01T00:00:00Z") fails :in_future(_)
+  expect with_sources("1.0", [early], "1968-01-01T00:00:00Z") fails :later_than_tag(_, _)
+  expect with_sources("v1.0", [early]) fails :unlisted_version(_, _)
 }

@@ -44,6 +44,10 @@ expect 1 "" \
   "error: the file new\\x0aline at 7258118400 is in the future" \
   2.0-1 empty old.c "$two_lines"
 
+# A real file's time is rounded down, so one that's a moment before 1970 doesn't give 0.
+touch -m -d 1969-12-31T23:59:59.9999999Z early.c
+expect 1 "" "error: the file early.c at -1 is before 1970" 2.0-1 empty early.c
+
 # A version that the changelog lacks is refused, whatever the files are, unless it has a tag.
 unlisted="error: version v1.1-1 has no entry and no tag; the top entry is changelog entry 1 (1.1-1)"
 expect 1 "" "$unlisted" v1.1-1 changelog

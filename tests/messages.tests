@@ -10,7 +10,7 @@ fn at(seconds: u16) -> Text { "{Moment.from_seconds(seconds)}" }
 
 fn entry(version: Str, date_line: Str) -> Entry { Entry { version, date_line } }
 
-fn file(path: Str, seconds: u16) -> FileTime {
+fn file(path: Str, seconds: i16) -> FileTime {
   FileTime { path, modified: Moment.from_seconds(seconds) }
 }
 
@@ -72,6 +72,14 @@ test "a version that the changelog lacks is named with the top entry" {
 }
 
 expect message() == "no source has a date for this version"
+
+test "a date before 1970 is named with its source" {
+  expect message([entry("3.0", at(300)), entry("2.0", "1969-12-31T23:59:59Z")], at(250))
+    == "changelog entry 2 (2.0) at -1 is before 1970"
+  expect message(tag: "1969-12-31T23:59:58Z") == "the tag at -2 is before 1970"
+  expect message(files: [file("old.c", -4), file("new.c", -3)])
+    == "the file new.c at -3 is before 1970"
+}
 
 test "a date that can't be used is named with its source and its problem" {
   (line, problem) = each(
