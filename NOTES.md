@@ -22,7 +22,7 @@
 - Entries with the same date are in order.
 - If several files are the newest, the first is named. If a version has more than two entries, its first and last are named.
 - A weekday has to be a weekday's name, but isn't compared with the date. Real changelogs get it wrong, and it changes no timestamp.
-- What follows a Unix date's year is skipped as its author, unless the first word is an offset, a listed abbreviation, `AM`, `PM` or `DST`. Then the line is refused, even if its two zones agree.
+- What follows a Unix date's year is skipped as its author, unless the first word is an offset, a listed abbreviation, `AM`, `PM` or `DST`. Then the line is refused, even if its two zones agree. An offset or an abbreviation counts in round or square brackets too, or before a comma.
 - A year has four digits, and an hour has two.
 - `-0000` is UTC, as RFC 5322 says.
 - `EST`, `PST` and the like are refused even in a mail date, where RFC 5322 gives them a meaning, since the writer may have meant another.

@@ -190,6 +190,11 @@ test "a refusal says what's wrong and where" {
   expect message == "changelog entry 1 (1.1) at 1798761600 is later than the tag at 1798761599"
 }
 
+test "an entry with a second zone in brackets is refused" {
+  only = Entry { version: "1.0", date_line: "Tue Jan 5 09:30:00 UTC 2027 [+0100]" }
+  expect with_sources("1.0", [only]) fails :unreadable(:entry(0, "1.0"), :unknown_form)
+}
+
 test "a year that's mistyped doesn't give a negative timestamp" {
   only = Entry { version: "1.0", date_line: "0226-06-01T12:00:00Z" }
   expect with_sources("1.0", [only], "2026-06-01T13:00:00Z") fails :before_1970(dated)

@@ -83,6 +83,20 @@ test "a second zone after a Unix date isn't taken for its author" {
   expect read_line(line) fails :unknown_form
 }
 
+test "a second zone after a Unix date is refused in brackets too, or before a comma" {
+  second = each("+0100", "-05:00", "+2", "Z", "CET", "EST", "UTC+2")
+  (before, after) = each(("[", "]"), ("(", ")"), ("", ","), ("[", "],"), ("(", "),"))
+  author = each("", " Ann <ann@example.org>")
+  expect read_line(
+    "Tue Jan 5 09:30:00 UTC 2027 {before}{second}{after}{author}"
+  ) fails :unknown_form
+}
+
+test "an author in brackets may follow a Unix date" {
+  author = each("[ann]", "(Ann Lee)", "Lee, Ann")
+  expect read_line("Thu Jan 7 08:30:00 UTC 2027 {author}") == 1_799_310_600
+}
+
 test "an abbreviation that has had another offset is only read from 1970 on" {
   // Honolulu's HST was -1030 then.
   expect read_line("1940-06-01 12:00 HST") fails :ambiguous_zone
