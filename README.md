@@ -83,7 +83,7 @@ For lookups that ask the outside world, and so may fail or answer differently ea
 The compiler checks that the lookups can't write, and that the package uses no port.
 
 ### Where the proofs stop
-- **At your lookups.** Stet proves a function that takes closures only for those that it's passed, which is why `stet prove` says that the claim in `resolve` holds "only for the closures and arguments that this program passes". The two files above pass lookups that stand for any answer, and one type of failure, with any version and time. Your own closures and failure types aren't part of that proof. To have it checked on them, put a claim on your function that calls `resolve`. Nothing says that a lookup's answers are true to your files, or that it returns without a panic.
+- **At your lookups.** Stet proves a function that takes closures only for those that it's passed, which is why `stet prove` says that the claims in `resolve` hold "only for the closures and arguments that this program passes". The two files above pass lookups that stand for any answer, and one type of failure, with any version and time. Your own closures and failure types aren't part of that proof. To have it checked on them, put a claim on your function that calls `resolve`. Nothing says that a lookup's answers are true to your files, or that it returns without a panic.
 - **At the tables.** The proofs take each abbreviation's offset, which of them had another before 1970, the weekdays' names and which words can't begin an author as given. Whether an abbreviation has a meaning that the tz database, git and PostgreSQL all lack is a judgment, which nothing checks.
 - **At a line that's in none of the forms.** It's proved to be refused, as `:unknown_form` or `:missing_zone`, but not which.
 - **At the values.** No proof covers the text that a `Resolution` or a `Refusal` prints.
