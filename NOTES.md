@@ -1,6 +1,7 @@
 # Notes
 
 ## Open questions
+- **Should more be refused after a Unix date's year?** `<+0100>`, `[ +0100 ]`, `EST.` and `(PM)` are each skipped as an author, so the line is read by its first zone. The alternative is to ignore all punctuation before the author's first word and around it, which would also refuse an author such as `Z. Lee`.
 - **Should the demo refuse a changelog in which it finds no entry?** It only reads Debian's format, so it takes a file in any other for a changelog with no entries, and file times can then decide. The alternative is to fail unless the file is blank, which would also stop a release that has a tag.
 
 ## Rules that must always hold
