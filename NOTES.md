@@ -1,23 +1,28 @@
 # Notes
 
 ## Open questions
-- **Should more be refused after a Unix date's year?** `<+0100>`, `[ +0100 ]`, `EST.` and `(PM)` are each skipped as an author, so the line is read by its first zone. The alternative is to ignore all punctuation before the author's first word and around it, which would also refuse an author such as `Z. Lee`.
-- **Should the demo refuse a changelog in which it finds no entry?** It only reads Debian's format, so it takes a file in any other for a changelog with no entries, and file times can then decide. The alternative is to fail unless the file is blank, which would also stop a release that has a tag.
+None.
 
 ## Rules that must always hold
 1. My timestamp is never later than the current time that I supplied.
 2. A date in the future is refused. It's never clamped, and never passed over for another source.
-3. A date means just what it says. If its zone is missing or has several meanings, it's refused.
-4. If my changelog's dates contradict its order, I get the first contradiction and no timestamp.
+3. A date means just what it says. If its zone is missing or has several meanings, it's refused. The one exception is an entry that's a day alone, which is that whole day at the offset that I state, if I state one.
+4. If my changelog's dates contradict its order, I get the first contradiction and no timestamp. They only contradict it where it can't be true.
 5. My timestamp is the date of the source that the record names, and an entry that decides is my version's and isn't later than its tag.
 6. The same answers from the lookup give me the same result, and the lookup can't change my sources.
 7. A refusal gives a true reason, and names the right sources and dates. So does the message in my log.
 8. If my changelog has any entries, my files' times never change my answer.
 9. My timestamp is never negative.
+10. If none of my entries is a day alone, the offset that I state never changes my answer.
+11. Reading my changelog never loses an entry, or gives one another's version or date.
+12. If my changelog's text isn't blank, my files' times never change my answer.
 
 ## Other rules
 - An entry that's dated after its tag is refused, even by a second. A tag may be any amount later than its entry.
 - One unreadable, future or misplaced date, anywhere in the changelog, blocks every version.
+- A day alone is in the future, later than its tag or before 1970 if its first second is. That second is its timestamp, and the one that a refusal gives.
+- Text that isn't blank but has no entry is refused, even with a tag. So is a Markdown fence that's never closed.
+- If the version isn't found in a text, and an entry there has no version, the release is refused even with a tag. An entry that the caller makes may have an empty version, which is matched like any other.
 - Fractions of a second are dropped before times are compared.
 - `23:59:60` and `24:00:00` are refused, as no such time.
 - Entries with the same date are in order.
