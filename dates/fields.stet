@@ -96,6 +96,9 @@ pub fn Fields.read(self) -> Int {
   86_400 * days + 3600 * hour + 60 * minute + second - east
 }
 
+// Whether the year, the month and the day are spelled as they should be.
+pub fn Fields.spells_day(self) -> Bool { read_day(@year, @month, @day) is not none }
+
 // A year has four digits, since the century of a shorter one would be a guess.
 spec fn is_year(year: [u8]) -> Bool { year.size == 4 and has_pair(year, 0) and has_pair(year, 2) }
 

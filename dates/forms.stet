@@ -154,9 +154,55 @@ pub fn is_day_alone(words: [[u8]]) -> Bool {
     else => return false
   }
 
+  has_only_author_after(words, day_size)
+}
+
+// Whether any words after the day are an author, who is known by having an address.
+pub fn has_only_author_after(words: [[u8]], day_size: Size) -> Bool {
   if words.any(word => ends_like_zone(word) or has_time(word)) { return false }
   next = words.get(day_size) else return true
   not is_numeric(next) and words.any(word => word.has('@'))
+}
+
+// The same for an RPM line, whose author needn't have an address. A word is only taken for a zone
+// if it comes first or follows a number, so that the author may be Jay Z.
+pub fn has_only_rpm_author_after(words: [[u8]], day_size: Size) -> Bool {
+  next = words.get(day_size) else return true
+  if is_numeric(next) or ends_like_zone(next) or words.any(has_time) { return false }
+
+  // The last word may be a version such as 1.1.1z.
+  for at in day_size..words.size - 1 {
+    if is_numeric(words[at]) and (ends_like_zone(words[at]) or looks_like_zone(words[at + 1])) {
+      return false
+    }
+  }
+
+  true
+}
+
+// A day that's written in `word_count` words. Its fields are those of its midnight in UTC.
+pub data Day { midnight: Fields, word_count: Size }
+
+// Returns the day that the words begin with, which needn't be in the calendar.
+pub fn leading_day(words: [[u8]]) -> Day? {
+  found = match words {
+    [first, ..] if iso_fields(first, "00:00", "Z") is some(midnight) => Day {
+      midnight,
+      word_count: 1,
+    }
+    [weekday, month, day, year, ..] if is_weekday(weekday) and not is_numeric(month) =>
+      try named_day(year, month, day, 4)
+    [weekday, day, month, year, ..] if is_weekday(weekday) => try named_day(year, month, day, 4)
+    [day, month, year, ..] => try named_day(year, month, day, 3)
+    else => return none
+  }
+
+  if found.midnight.spells_day() { found } else { none }
+}
+
+fn named_day(year: [u8], month: [u8], day: [u8], word_count: Size) -> Day? {
+  if named_month(month) is none { return none }
+  Day { midnight: Fields { year, month, day, clock: "00:00", zone: "Z" }, word_count }
 }
 
 // Whether the word is a zone, or has one after a number, as 09h30CET does.

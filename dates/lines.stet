@@ -1,7 +1,11 @@
 // Reads the date in a changelog's date line.
 
 import ./fields { Fields }
-import ./forms { find_fields, is_day_alone, is_written }
+import ./forms {
+  Day, find_fields, has_only_author_after, has_only_rpm_author_after, is_day_alone, is_written,
+  leading_day,
+}
+import ./offset { Offset }
 import ./problem { DateProblem }
 
 // Whether the line writes a date with these fields.
@@ -64,6 +68,36 @@ pub fn read_line(line: Str) -> Int fails DateProblem {
   date = words[date_start(words)..]
   if find_fields(date) is some(fields) { return fields.read() }
   fail if is_day_alone(date) { DateProblem.missing_zone } else { DateProblem.unknown_form }
+}
+
+// The earliest and the latest second that a date may stand for.
+pub data Span { first: Int, last: Int }
+
+// Reads an entry's date line, which may be a day alone if the project's offset is stated.
+pub fn read_span(line: Str, offset: Offset?) -> Span fails DateProblem {
+  if offset is some(stated) and find_day(line) is some(day) {
+    first = day.midnight.read() - 60 * stated.minutes_east
+    return Span { first, last: first + 86_399 }
+  }
+
+  seconds = read_line(line)
+  Span { first: seconds, last: seconds }
+}
+
+// Returns the line's day, if it has no time and no zone.
+pub fn find_day(line: Str) -> Day? {
+  words = line.bytes.words().list()
+  date = words[date_start(words)..]
+  if find_fields(date) is not none { return none }
+
+  day = try leading_day(date)
+  is_alone = if words is ["*", ..] {
+    has_only_rpm_author_after(date, day.word_count)
+  } else {
+    has_only_author_after(date, day.word_count)
+  }
+
+  if is_alone { day } else { none }
 }
 
 fn date_start(words: [[u8]]) -> Size {

@@ -196,3 +196,67 @@ test "a damaged timestamp that's accepted means what std says it does" {
   seconds = read_line(line) catch _ { return }
   expect time.parse(line)?.seconds() == seconds
 }
+
+const paris = Offset { minutes_east: 60 }
+
+test "a day alone is that whole day at the stated offset" {
+  line = each(
+    "2027-01-05",
+    "Tue Jan 05 2027",
+    "5 January 2027",
+    "Tue, 05 Jan 2027",
+    "## [1.2.0] - 2027-01-05",
+    "2027-01-05  Ann Lee  <ann@example.org>",
+    " -- Ann Lee <ann@example.org>  Tue, 05 Jan 2027",
+    "* Tue Jan  5 2027 Ann Lee <ann@example.org> - 1:1.2-1",
+  )
+
+  expect read_span(line, paris) == Span { first: 1_799_103_600, last: 1_799_189_999 }
+  expect read_span(line, none) fails :missing_zone
+}
+
+test "after RPM's star, a day's author needs no address" {
+  author = each("Ann Lee - 1.1-1", "Jay Z", "Jay Z <jay@example.org> 1.1.1z")
+  expect read_span("* Tue Jan 05 2027 {author}", paris).first == 1_799_103_600
+  expect read_span("* Tue Jan 05 2027 {author}", none) fails :unknown_form
+}
+
+test "a day that isn't in the calendar is refused" {
+  line = each("2026-02-29", "2027-13-01", "Tue Apr 31 2027", "0 January 2027")
+  expect read_span(line, paris) fails :no_such_date
+}
+
+test "an offset doesn't stand in for a time's zone, or excuse any other fault" {
+  (line, problem) = each(
+    ("2027-01-05 09:30", DateProblem.missing_zone),
+    ("5 January 2027 09:30", :missing_zone),
+    ("2027-01-05 09:30 EST", :ambiguous_zone),
+    ("2027-01-05 EST", :unknown_form),
+    ("2027-01-05 +0900", :unknown_form),
+    ("2027-01-05 noon", :unknown_form),
+    ("2027-01-0x", :unknown_form),
+    ("05 01 2027", :unknown_form),
+    ("* Tue Jan 05 2027 JST Ann", :unknown_form),
+    ("* Tue Jan 05 2027 0930 Ann", :unknown_form),
+    ("* Tue Jan 05 2027 at 09:30 Ann <ann@example.org> - 1.2-1", :unknown_form),
+  )
+
+  expect read_span(line, each(none, some(paris))) fails found and found == problem
+}
+
+test "no way of writing a time with a zone is taken for a day alone" (seconds: Instant) {
+  offset = zone.Offset { seconds: 3600, name: "CET" }
+  for layout in layouts() {
+    expect find_day(offset.format(layout, Moment.from_seconds(seconds))) is none
+  }
+}
+
+test "the day that a clock shows includes that moment" (seconds: Instant, minutes_east: Minutes) {
+  offset = zone.Offset { seconds: 60 * minutes_east, name: "" }
+  for pattern in ["%F", "%a %b %d %Y", "%e %B %Y"] {
+    span = read_span(offset.format(pattern, Moment.from_seconds(seconds)), Offset { minutes_east })
+    expect span.first <= seconds <= span.last
+    expect offset.format("%T", Moment.from_seconds(span.first)) == "00:00:00"
+    expect offset.format("%T", Moment.from_seconds(span.last)) == "23:59:59"
+  }
+}

@@ -102,7 +102,8 @@ pub fn read_zone(zone: [u8]) -> Int {
   }
 }
 
-fn read_offset(zone: [u8]) -> Int? {
+// Returns how many seconds an offset is ahead of UTC.
+pub fn read_offset(zone: [u8]) -> Int? {
   hours = try read_pair(zone, 1)
   minutes = match zone.size {
     3 => 0
