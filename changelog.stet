@@ -1,91 +1,131 @@
 // Checks a changelog's dates, and picks a version's entry.
 
-import ./dated { date_in, is_readable, read_dated, refuse_future }
-import ./dates/lines { has_problem }
+import ./dated { refuse_future }
+import ./dates/lines { has_span_problem, read_span }
+import ./dates/offset { Offset }
 import ./refusal { Dated, Origin, Refusal }
 
 // The date line is as the changelog has it. README.md lists the forms that it may have.
 pub data Entry { version: Text, date_line: Text }
 
-// Whether the first `count` entries are readable, and none is later than any that's above it.
-pub spec fn is_in_order(entries: [Entry], count: Int) -> Bool {
+pub spec fn Entry.is_readable(self, offset: Offset?) -> Bool {
+  read_span(@date_line, offset) succeeds
+}
+
+// The earliest second that the entry's date may stand for.
+pub spec fn Entry.earliest(self, offset: Offset?) -> Int {
+  read_span(@date_line, offset).first catch _ { 0 }
+}
+
+pub spec fn Entry.latest(self, offset: Offset?) -> Int {
+  read_span(@date_line, offset).last catch _ { 0 }
+}
+
+// Whether the first `count` entries are readable, and none has to be later than any above it.
+pub spec fn is_in_order(entries: [Entry], offset: Offset?, count: Int) -> Bool {
   0 <= count <= entries.size
-    and (every i in 0..count { is_readable(entries[i].date_line) })
+    and (every i in 0..count { entries[i].is_readable(offset) })
     and every below in 0..count {
       every above in 0..below {
-        date_in(entries[below].date_line) <= date_in(entries[above].date_line)
+        entries[below].earliest(offset) <= entries[above].latest(offset)
       }
     }
 }
 
-// Whether `dated` names the entry at this index, and has its date.
-pub spec fn is_entry(dated: Dated, entries: [Entry], index: Int) -> Bool {
+// Whether `dated` names the entry at this index, and has its earliest second.
+pub spec fn is_entry(dated: Dated, entries: [Entry], offset: Offset?, index: Int) -> Bool {
   0 <= index < entries.size
     and dated.origin is :entry(at, version)
     and at == index
     and version == entries[index].version
-    and is_readable(entries[index].date_line)
-    and dated.seconds == date_in(entries[index].date_line)
+    and entries[index].is_readable(offset)
+    and dated.seconds == entries[index].earliest(offset)
+}
+
+// Whether `above` is the nearest entry above this index that the entry there has to be later than.
+spec fn is_contradicted(above: Dated, entries: [Entry], offset: Offset?, index: Int) -> Bool {
+  above.origin is :entry(at, _)
+    and at < index < entries.size
+    and is_entry(above, entries, offset, at)
+    and entries[index].earliest(offset) > entries[at].latest(offset)
+    and every i in at + 1..index { entries[index].earliest(offset) <= entries[i].latest(offset) }
 }
 
 // Whether the refusal truly describes the first entry that's unreadable or out of order.
-pub spec fn is_first_fault(refusal: Refusal, entries: [Entry]) -> Bool {
+pub spec fn is_first_fault(refusal: Refusal, entries: [Entry], offset: Offset?) -> Bool {
   match refusal {
     :unreadable(:entry(index, version), problem) => index < entries.size
-      and is_in_order(entries, index)
+      and is_in_order(entries, offset, index)
       and version == entries[index].version
-      and not is_readable(entries[index].date_line)
-      and has_problem(entries[index].date_line, problem)
+      and not entries[index].is_readable(offset)
+      and has_span_problem(entries[index].date_line, offset, problem)
     :out_of_order(above, below) => below.origin is :entry(index, _)
-      and is_in_order(entries, index)
-      and is_entry(above, entries, index - 1)
-      and is_entry(below, entries, index)
+      and is_in_order(entries, offset, index)
+      and is_contradicted(above, entries, offset, index)
+      and is_entry(below, entries, offset, index)
       and below.seconds > above.seconds
     else => false
   }
 }
 
-// Returns each entry's date, or fails at the first that's unreadable or out of order.
-pub fn read_dates(entries: [Entry]) -> List<Dated> fails Refusal {
-  claim succeeds == is_in_order(entries, entries.size)
+// Returns each entry's earliest second, or fails at the first that's unreadable or out of order.
+pub fn read_dates(entries: [Entry], offset: Offset? = none) -> List<Dated> fails Refusal {
+  claim succeeds == is_in_order(entries, offset, entries.size)
   claim if succeeds {
-    result.size == entries.size and every i, dated in result { is_entry(dated, entries, i) }
+    result.size == entries.size and every i, dated in result { is_entry(dated, entries, offset, i) }
   }
 
   claim every i in 0..entries.size {
-    if is_in_order(entries, i) and not is_in_order(entries, i + 1) {
-      if is_readable(entries[i].date_line) {
+    if is_in_order(entries, offset, i) and not is_in_order(entries, offset, i + 1) {
+      if entries[i].is_readable(offset) {
         fails :out_of_order(above, below)
-          and is_entry(above, entries, i - 1)
-          and is_entry(below, entries, i)
+          and is_contradicted(above, entries, offset, i)
+          and is_entry(below, entries, offset, i)
       } else {
         fails :unreadable(:entry(at, _), _) and at == i
       }
     }
   }
 
-  claim if fails refusal { is_first_fault(refusal, entries) }
+  claim if fails refusal { is_first_fault(refusal, entries, offset) }
 
-  var dates = List<Dated>()
+  // A day alone may agree with two neighbors that contradict each other, so an entry is compared
+  // with the earliest end of all those above it.
+  var dates = List<Dated>(), ends = List<Int>(), earliest_end = Int.max_value()
   for index, entry in entries {
-    invariant dates.size == index and is_in_order(entries, index)
-    invariant every i, dated in dates { is_entry(dated, entries, i) }
+    invariant dates.size == index and is_in_order(entries, offset, index)
+    invariant every i, dated in dates { is_entry(dated, entries, offset, i) }
 
-    dated = read_dated(:entry(index, entry.version), entry.date_line)
-    if dates.last() is some(above) and dated.seconds > above.seconds {
-      fail Refusal.out_of_order(above, dated)
+    origin = Origin.entry(index, entry.version)
+    span = read_span(entry.date_line, offset) catch problem {
+      fail Refusal.unreadable(origin, problem)
+    }
+
+    dated = Dated { origin, seconds: span.first }
+    if span.first > earliest_end and ends.find_last_where(end => span.first > end) is some(above) {
+      fail Refusal.out_of_order(dates[above], dated)
     }
 
     dates.push(dated)
+    ends.push(span.last)
+    earliest_end = min(earliest_end, span.last)
   }
 
   dates
 }
 
 // Whether every date is readable and in order, and none is in the future.
-pub spec fn is_sound(entries: [Entry], now: Moment) -> Bool {
-  is_in_order(entries, entries.size)
-    and every entry in entries { date_in(entry.date_line) <= now.seconds() }
+pub spec fn is_sound(entries: [Entry], offset: Offset?, now: Moment) -> Bool {
+  is_in_order(entries, offset, entries.size)
+    and every entry in entries { entry.earliest(offset) <= now.seconds() }
+}
+
+// Whether `dated` names the top one of the entries that are in the future.
+pub spec fn is_top_future(dated: Dated, entries: [Entry], offset: Offset?, now: Moment) -> Bool {
+  dated.origin is :entry(index, _)
+    and is_entry(dated, entries, offset, index)
+    and dated.seconds > now.seconds()
+    and every i in 0..index { entries[i].earliest(offset) <= now.seconds() }
 }
 
 pub spec fn is_repeated(entries: [Entry], version: Str) -> Bool {
@@ -108,31 +148,34 @@ pub spec fn are_both_for(version: Str, above: Origin, below: Origin, entries: [E
 }
 
 // Checks the whole changelog, and returns the date of the version's entry if it has one.
-pub fn pick_entry(entries: [Entry], version: Str, now: Moment) -> Dated? fails Refusal {
-  claim succeeds == (is_sound(entries, now) and not is_repeated(entries, version))
+pub fn pick_entry(entries: [Entry], version: Str, now: Moment, offset: Offset? = none) -> Dated?
+    fails Refusal {
+  claim succeeds == (is_sound(entries, offset, now) and not is_repeated(entries, version))
   claim if succeeds {
     (result is none) == (every entry in entries { entry.version != version })
   }
 
   claim if succeeds {
     every i, entry in entries {
-      if entry.version == version { result is some(picked) and is_entry(picked, entries, i) }
+      if entry.version == version {
+        result is some(picked) and is_entry(picked, entries, offset, i)
+      }
     }
   }
 
-  claim if read_dates(entries) fails refusal { fails refusal }
-  claim if is_in_order(entries, entries.size) and not is_sound(entries, now) {
-    fails :in_future(dated) and is_entry(dated, entries, 0)
+  claim if read_dates(entries, offset) fails refusal { fails refusal }
+  claim if is_in_order(entries, offset, entries.size) and not is_sound(entries, offset, now) {
+    fails :in_future(dated) and is_top_future(dated, entries, offset, now)
   }
 
-  claim if is_sound(entries, now) and is_repeated(entries, version) {
+  claim if is_sound(entries, offset, now) and is_repeated(entries, version) {
     fails :repeated_version(above, below) and are_both_for(version, above, below, entries)
   }
 
-  dates = read_dates(entries)
+  dates = read_dates(entries, offset)
 
-  // The entries are in order, so if any is in the future then the first is.
-  if dates.first() is some(newest) { refuse_future(newest, now) }
+  // An entry may be in the future even if a day alone that's above it isn't.
+  for dated in dates { refuse_future(dated, now) }
 
   first = try entries.find_where(entry => entry.version == version)
   if entries.find_last_where(entry => entry.version == version) is some(last) and last != first {

@@ -5,21 +5,28 @@
 must be proved
 
 import ./changelog {
-  are_both_for, is_entry, is_first_fault, is_in_order, is_repeated, is_sound, read_dates,
+  are_both_for, is_entry, is_first_fault, is_in_order, is_repeated, is_sound, is_top_future,
+  read_dates,
 }
 import ./dated { date_in, is_readable }
-import ./dates/lines { has_problem }
+import ./dates/lines { find_day, has_problem }
 import ./file_times { is_newest }
-import ./sourcedate { Dated, Entry, FileTime, Refusal, Resolution, resolve }
+import ./sourcedate { Dated, Entry, FileTime, Offset, Refusal, Resolution, resolve }
 
 spec fn has_entry(entries: [Entry], version: Str) -> Bool {
   any entry in entries { entry.version == version }
 }
 
 // Whether a tag's date is readable, isn't in the future, and isn't before the version's entry.
-spec fn is_good_tag(line: Str, entries: [Entry], version: Str, now: Moment) -> Bool {
+spec fn is_good_tag(
+  line: Str,
+  entries: [Entry],
+  offset: Offset?,
+  version: Str,
+  now: Moment,
+) -> Bool {
   is_readable(line) and date_in(line) <= now.seconds() and every entry in entries {
-    if entry.version == version { date_in(entry.date_line) <= date_in(line) }
+    if entry.version == version { entry.earliest(offset) <= date_in(line) }
   }
 }
 
@@ -32,22 +39,29 @@ spec fn has_good_dates(
   version: Str,
   now: Moment,
   entries: [Entry],
+  offset: Offset?,
   tag: Text?,
   files: [FileTime],
 ) -> Bool {
-  is_sound(entries, now)
+  is_sound(entries, offset, now)
     and not is_repeated(entries, version)
     and if tag is some(line) {
-      is_good_tag(line, entries, version, now)
+      is_good_tag(line, entries, offset, version, now)
     } else {
       has_entry(entries, version) or (entries.is_empty() and are_good_files(files, now))
     }
 }
 
 // Whether the date that would decide is before 1970.
-spec fn is_too_early(version: Str, entries: [Entry], tag: Text?, files: [FileTime]) -> Bool {
+spec fn is_too_early(
+  version: Str,
+  entries: [Entry],
+  offset: Offset?,
+  tag: Text?,
+  files: [FileTime],
+) -> Bool {
   if has_entry(entries, version) {
-    any entry in entries { entry.version == version and date_in(entry.date_line) < 0 }
+    any entry in entries { entry.version == version and entry.earliest(offset) < 0 }
   } else if tag is some(line) {
     date_in(line) < 0
   } else {
@@ -69,23 +83,24 @@ spec fn is_true(
   version: Str,
   now: Moment,
   entries: [Entry],
+  offset: Offset?,
   tag: Text?,
   files: [FileTime],
 ) -> Bool {
   are_files_needed = entries.is_empty() and tag is none
   match refusal {
-    :unreadable(:entry(_, _), _) | :out_of_order(_, _) => is_first_fault(refusal, entries)
+    :unreadable(:entry(_, _), _) | :out_of_order(_, _) => is_first_fault(refusal, entries, offset)
     :unreadable(:tag, problem) =>
       tag is some(line) and not is_readable(line) and has_problem(line, problem)
     :unreadable(:file(_), _) => false
     :in_future(dated) => dated.seconds > now.seconds()
-      and (is_entry(dated, entries, 0)
+      and (is_top_future(dated, entries, offset, now)
         or is_tag(dated, tag)
         or (are_files_needed and is_newest(dated, files)))
     :repeated_version(above, below) => are_both_for(version, above, below, entries)
     :later_than_tag(written, tagged) => written.origin is :entry(index, name)
       and name == version
-      and is_entry(written, entries, index)
+      and is_entry(written, entries, offset, index)
       and is_tag(tagged, tag)
       and written.seconds > tagged.seconds
     :unlisted_version(asked, top) => asked == version
@@ -96,7 +111,7 @@ spec fn is_true(
       and name == entries[0].version
     :no_source => are_files_needed and files.is_empty()
     :before_1970(dated) => dated.seconds < 0 and match dated.origin {
-      :entry(index, name) => name == version and is_entry(dated, entries, index)
+      :entry(index, name) => name == version and is_entry(dated, entries, offset, index)
       :tag => not has_entry(entries, version) and is_tag(dated, tag)
       :file(_) => are_files_needed and is_newest(dated, files)
     }
@@ -107,13 +122,14 @@ pub fn resolve_answers(
   version: Str,
   now: Moment,
   entries: [Entry],
+  offset: Offset?,
   tag: Text?,
   files: [FileTime],
 ) -> Resolution {
   // A release gets a timestamp exactly when it has a date, and nothing is wrong with those it has.
   claim succeeds
-    == (has_good_dates(version, now, entries, tag, files)
-      and not is_too_early(version, entries, tag, files))
+    == (has_good_dates(version, now, entries, offset, tag, files)
+      and not is_too_early(version, entries, offset, tag, files))
 
   // Nothing is stamped later than now, or later than its tag.
   claim if succeeds { result.seconds * 1_000_000 <= now.micros() }
@@ -123,14 +139,14 @@ pub fn resolve_answers(
   claim if succeeds { result.seconds >= 0 }
 
   // Nobody is sent to mend the wrong date, or told of a fault that isn't there.
-  claim if fails refusal { is_true(refusal, version, now, entries, tag, files) }
+  claim if fails refusal { is_true(refusal, version, now, entries, offset, tag, files) }
 
   // A contradiction reaches the caller as `read_dates` reports it, whatever the other sources say.
-  claim if read_dates(entries) fails refusal { fails refusal }
+  claim if read_dates(entries, offset) fails refusal { fails refusal }
 
   // Of the other faults, the first in this order is reported.
-  claim if is_in_order(entries, entries.size) {
-    if not is_sound(entries, now) {
+  claim if is_in_order(entries, offset, entries.size) {
+    if not is_sound(entries, offset, now) {
       fails :in_future(dated) and dated.origin is :entry(_, _)
     } else if is_repeated(entries, version) {
       fails :repeated_version(_, _)
@@ -139,7 +155,7 @@ pub fn resolve_answers(
         fails :unreadable(:tag, _)
       } else if date_in(line) > now.seconds() {
         fails :in_future(dated) and dated.origin is :tag
-      } else if not is_good_tag(line, entries, version, now) {
+      } else if not is_good_tag(line, entries, offset, version, now) {
         fails :later_than_tag(_, _)
       }
     } else if entries.size > 0 and not has_entry(entries, version) {
@@ -149,8 +165,8 @@ pub fn resolve_answers(
 
   // A date before 1970 is reported after every other fault.
   claim (fails :before_1970(_))
-    == (has_good_dates(version, now, entries, tag, files)
-      and is_too_early(version, entries, tag, files))
+    == (has_good_dates(version, now, entries, offset, tag, files)
+      and is_too_early(version, entries, offset, tag, files))
 
   // The record is true, and a source only decides if those above it have no date.
   claim if succeeds {
@@ -158,7 +174,7 @@ pub fn resolve_answers(
       :entry(index, name) => index < entries.size
         and name == version
         and entries[index].version == version
-        and result.seconds == date_in(entries[index].date_line)
+        and result.seconds == entries[index].earliest(offset)
         and if tag is some(line) {
           result.set_aside is [:tag_agreed(seconds), :files_not_needed] and seconds == date_in(line)
         } else {
@@ -175,7 +191,16 @@ pub fn resolve_answers(
     }
   }
 
-  resolve(version, now, () => copy entries, () => tag, () => copy files)
+  // The record gives the offset exactly when a day alone decided.
+  claim if succeeds {
+    if result.decided_by is :entry(index, _) and find_day(entries[index].date_line) is not none {
+      offset is not none and result.day_alone_at == offset
+    } else {
+      result.day_alone_at is none
+    }
+  }
+
+  resolve(version, now, () => copy entries, () => tag, () => copy files, offset)
 }
 
 // Two builders of a release never get different timestamps or records, however far apart their
@@ -185,13 +210,14 @@ pub proof fn builders_agree(
   earlier: Moment,
   later: Moment,
   entries: [Entry],
+  offset: Offset?,
   tag: Text?,
   files: [FileTime],
 ) {
   require earlier <= later
 
-  claim if resolve_answers(version, earlier, entries, tag, files) returns first {
-    resolve_answers(version, later, entries, tag, files) == first
+  claim if resolve_answers(version, earlier, entries, offset, tag, files) returns first {
+    resolve_answers(version, later, entries, offset, tag, files) == first
   }
 }
 
@@ -201,17 +227,20 @@ pub proof fn copies_agree(
   version: Str,
   now: Moment,
   entries: [Entry],
+  offset: Offset?,
   tag: Text?,
   files: [FileTime],
   other_files: [FileTime],
 ) {
   require entries.size > 0
 
-  claim if resolve_answers(version, now, entries, tag, files) returns first {
-    resolve_answers(version, now, entries, tag, other_files) returns second and second == first
+  claim if resolve_answers(version, now, entries, offset, tag, files) returns first {
+    resolve_answers(version, now, entries, offset, tag, other_files) returns second
+      and second == first
   }
 
-  claim if resolve_answers(version, now, entries, tag, files) fails first {
-    resolve_answers(version, now, entries, tag, other_files) fails second and second == first
+  claim if resolve_answers(version, now, entries, offset, tag, files) fails first {
+    resolve_answers(version, now, entries, offset, tag, other_files) fails second
+      and second == first
   }
 }

@@ -5,7 +5,7 @@
 must be proved
 
 import ./proved { resolve_answers }
-import ./sourcedate { Entry, FileTime, Refusal, Resolution, resolve }
+import ./sourcedate { Entry, FileTime, Offset, Refusal, Resolution, resolve }
 
 pub data LookupFailure { code: Int }
 
@@ -25,7 +25,7 @@ spec fn were_answers(entries: [Entry], tag: Text?, files: [FileTime]) -> Bool {
     and every Sources.files() returned answer { answer == files }
 }
 
-pub fn resolve_sources(version: Str, now: Moment) -> Resolution {
+pub fn resolve_sources(version: Str, now: Moment, offset: Offset?) -> Resolution {
   // Each lookup is asked at most once, and the files only if there are no entries and no tag.
   claim Sources.entries.calls.size <= 1
   claim Sources.tag_date.calls.size <= 1
@@ -50,17 +50,24 @@ pub fn resolve_sources(version: Str, now: Moment) -> Resolution {
   // The outcome depends on nothing but the answers, so all the rules in proved.stet hold here too.
   claim every entries: List<Entry>, tag: Text?, files: List<FileTime> {
     if were_answers(entries, tag, files)
-        and resolve_answers(version, now, entries, tag, files) returns expected {
+        and resolve_answers(version, now, entries, offset, tag, files) returns expected {
       succeeds and result == expected
     }
   }
 
   claim every entries: List<Entry>, tag: Text?, files: List<FileTime> {
     if were_answers(entries, tag, files)
-        and resolve_answers(version, now, entries, tag, files) fails expected {
+        and resolve_answers(version, now, entries, offset, tag, files) fails expected {
       fails Refusal(refusal) and refusal == expected
     }
   }
 
-  resolve(version, now, () => Sources.entries(), () => Sources.tag_date(), () => Sources.files())
+  resolve(
+    version,
+    now,
+    () => Sources.entries(),
+    () => Sources.tag_date(),
+    () => Sources.files(),
+    offset,
+  )
 }

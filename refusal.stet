@@ -12,7 +12,7 @@ pub data Dated { origin: Origin, seconds: Int }
 pub type Refusal =
   | unreadable(Origin, DateProblem)
   | in_future(Dated)
-  // The second entry is just below the first, but is dated later.
+  // The second entry is dated later than the first, which is the nearest such entry above it.
   | out_of_order(Dated, Dated)
   // Both entries are for the release's version, so either could be meant.
   | repeated_version(Origin, Origin)

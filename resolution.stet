@@ -1,5 +1,6 @@
 // A release's timestamp, with the record of how it was chosen.
 
+import ./dates/offset { Offset }
 import ./refusal { Origin }
 
 pub data Resolution {
@@ -8,6 +9,8 @@ pub data Resolution {
   decided_by: Origin,
   // The sources that didn't decide, from most trusted to least.
   set_aside: List<SetAside>,
+  // If the entry that decided is a day alone, `seconds` is that day's first at this offset.
+  day_alone_at: Offset? = none,
 }
 
 pub type SetAside =
@@ -20,6 +23,7 @@ pub type SetAside =
 Resolution is Shown {
   fn text(self) -> Text {
     var text = "{@seconds}, from {@decided_by}"
+    if @day_alone_at is some(offset) { text.add(", a day alone at {offset}") }
     for source in @set_aside { text.add("; {source}") }
     text
   }

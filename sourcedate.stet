@@ -8,13 +8,18 @@ must terminate
 
 import ./changelog { pick_entry }
 import ./dated { read_dated, refuse_future }
+import ./dates/lines { find_day }
+import ./dates/offset as offsets
 import ./dates/problem
 import ./file_times { newest_file }
 import ./refusal
 import ./resolution
 
+pub type OffsetMinutes = offsets.OffsetMinutes
+
 pub type Entry = changelog.Entry
 pub type FileTime = file_times.FileTime
+pub type Offset = offsets.Offset
 pub type Resolution = resolution.Resolution
 pub type SetAside = resolution.SetAside
 pub type Origin = refusal.Origin
@@ -29,25 +34,28 @@ pub type DateProblem = problem.DateProblem
 // `entries` returns the changelog's entries from the top of the file, which is the newest first.
 // `tag_date` returns the date of the release's tag, or none if it has no tag.
 // `files` returns the times of the tracked files, and is only asked if they would decide.
+// `offset` is the project's. With it an entry may be a day alone, and it's used for nothing else.
 pub fn resolve<E>(
   version: Str,
   now: Moment,
   entries: readonly fn() -> List<Entry> fails E,
   tag_date: readonly fn() -> Text? fails E,
   files: readonly fn() -> List<FileTime> fails E,
+  offset: Offset? = none,
 ) -> Resolution fails Refusal | E uses nothing {
   claim if succeeds { Moment.from_seconds(result.seconds) <= now }
   claim if succeeds { result.seconds >= 0 }
 
   listed = entries()
-  entry = pick_entry(listed, version, now)
+  entry = pick_entry(listed, version, now, offset)
+  day_alone_at = if is_day_alone(entry, listed) { offset } else { none }
   tag = read_tag(tag_date(), now)
   match (entry, tag) {
     (some(written), some(tagged)) => {
       if written.seconds > tagged.seconds { fail Refusal.later_than_tag(written, tagged) }
-      decided(written, [:tag_agreed(tagged.seconds), :files_not_needed])
+      decided(written, [:tag_agreed(tagged.seconds), :files_not_needed], day_alone_at)
     }
-    (some(written), none) => decided(written, [:no_tag, :files_not_needed])
+    (some(written), none) => decided(written, [:no_tag, :files_not_needed], day_alone_at)
     (none, some(tagged)) => decided(tagged, [:no_entry, :files_not_needed])
     (none, none) => {
       // The version may be misspelled, and file times differ between copies of the sources.
@@ -61,14 +69,22 @@ pub fn resolve<E>(
   }
 }
 
+fn is_day_alone(picked: Dated?, entries: [Entry]) -> Bool {
+  picked?.origin is some(:entry(index, _)) and find_day(entries[index].date_line) is not none
+}
+
 fn read_tag(line: Text?, now: Moment) -> Dated? {
   tag = read_dated(:tag, try line)
   refuse_future(tag, now)
   tag
 }
 
-fn decided(take by: Dated, take set_aside: List<SetAside>) -> Resolution {
+fn decided(
+  take by: Dated,
+  take set_aside: List<SetAside>,
+  day_alone_at: Offset? = none,
+) -> Resolution {
   // Tools such as gcc don't take a negative SOURCE_DATE_EPOCH.
   if by.seconds < 0 { fail Refusal.before_1970(by) }
-  Resolution { seconds: by.seconds, decided_by: by.origin, set_aside }
+  Resolution { seconds: by.seconds, decided_by: by.origin, set_aside, day_alone_at }
 }

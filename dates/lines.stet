@@ -73,6 +73,15 @@ pub fn read_line(line: Str) -> Int fails DateProblem {
 // The earliest and the latest second that a date may stand for.
 pub data Span { first: Int, last: Int }
 
+// Whether this is what's wrong with an entry's date line.
+pub spec fn has_span_problem(line: Str, offset: Offset?, problem: DateProblem) -> Bool {
+  if offset is not none and find_day(line) is some(day) {
+    problem is :no_such_date and not day.midnight.is_valid()
+  } else {
+    has_problem(line, problem)
+  }
+}
+
 // Reads an entry's date line, which may be a day alone if the project's offset is stated.
 pub fn read_span(line: Str, offset: Offset?) -> Span fails DateProblem {
   if offset is some(stated) and find_day(line) is some(day) {

@@ -42,6 +42,14 @@ test "a timestamp says which source decided, and what became of the others" {
     == "20, from the file new.c; the changelog has no entry for this version; there's no tag"
 }
 
+test "a timestamp from a day alone says so, and gives the offset" {
+  offset = sourcedate.Offset.parse("-00:05")
+  found =
+    sourcedate.resolve("2.0", now, () => [entry("2.0", "1970-01-01")], () => none, () => [], offset)
+  expect "{found}"
+    == "300, from changelog entry 1 (2.0), a day alone at -00:05; there's no tag; file times weren't needed"
+}
+
 test "a contradiction says which entry is later, and which is above" {
   expect message([entry("3.0", at(300)), entry("2.0", at(100)), entry("1.0", at(200))])
     == "changelog entry 3 (1.0) at 200 is later than changelog entry 2 (2.0) at 100, which is above it"

@@ -1,0 +1,104 @@
+// Entries that are days alone, in a project that states its offset.
+
+import sourcedate { Dated, Entry, Offset, Resolution }
+
+const now = Moment.from_seconds(1_799_310_600)  // 2027-01-07T08:30:00Z
+
+// The entries' versions are 1, 2 and so on, from the top.
+fn resolve_at(offset: Str, version: Str, dates: [Str], tag: Text? = none) -> Resolution {
+  entries = List.filled_by(dates.size, i => Entry { version: "{i + 1}", date_line: dates[i] })
+  sourcedate.resolve(version, now, () => copy entries, () => tag, () => [], Offset.parse(offset))
+}
+
+fn entry_at(index: u8, seconds: Int) -> Dated {
+  Dated { origin: :entry(index, "{index + 1}"), seconds }
+}
+
+test "the record gives the offset only if a day alone decided" {
+  dates = ["2027-01-05", "2026-06-01T12:00:00Z"]
+  expect resolve_at("+01:00", "1", dates) == Resolution {
+    seconds: 1_799_103_600,
+    decided_by: :entry(0, "1"),
+    set_aside: [:no_tag, :files_not_needed],
+    day_alone_at: Offset { minutes_east: 60 },
+  }
+
+  expect resolve_at("+01:00", "2", dates).day_alone_at is none
+  expect resolve_at("+01:00", "3", dates, "2027-01-06T00:00:00Z").day_alone_at is none
+}
+
+test "a day doesn't hide a contradiction between its neighbors" {
+  dates = ["2027-01-05T09:00:00Z", "5 January 2027", "2027-01-05T10:00:00Z"]
+  expect resolve_at("+00:00", each("1", "2", "3", "4"), dates) fails :out_of_order(above, below)
+    and above == entry_at(0, 1_799_139_600)
+    and below == entry_at(2, 1_799_143_200)
+}
+
+test "a day may stand between two times in it" {
+  dates = ["2027-01-05T09:00:00Z", "5 January 2027", "2027-01-05T09:00:00Z"]
+  expect resolve_at("+00:00", "2", dates).seconds == 1_799_107_200
+}
+
+test "a day is in the future if its first second is" {
+  expect resolve_at("-08:30", "1", ["2027-01-07"]).seconds == 1_799_310_600
+  expect resolve_at("-09:00", "1", ["2027-01-07"]) fails :in_future(dated)
+    and dated == entry_at(0, 1_799_312_400)
+}
+
+test "a time in the future is refused below a day that has begun" {
+  dates = ["2027-01-07", "2027-01-07T10:00:00Z", "2027-01-07T09:00:00Z"]
+  expect resolve_at("+00:00", each("1", "2", "4"), dates[..each(2, 3)]) fails :in_future(dated)
+    and dated == entry_at(1, 1_799_316_000)
+}
+
+test "a day is before 1970 if its first second is" {
+  expect resolve_at("+00:00", "1", ["1970-01-01"]).seconds == 0
+  expect resolve_at("+01:00", "1", ["1970-01-01"]) fails :before_1970(dated)
+    and dated == entry_at(0, -3600)
+}
+
+test "an offset mends no other date" {
+  expect resolve_at("+01:00", "1", ["2026-02-29"]) fails :unreadable(_, :no_such_date)
+  expect resolve_at("+01:00", "1", ["2027-01-05 09:30"]) fails :unreadable(_, :missing_zone)
+  expect resolve_at("+01:00", "1", ["2027-01-05 09:30 EST"]) fails :unreadable(_, :ambiguous_zone)
+  expect resolve_at("+01:00", "1", ["2027-01-05"], "2027-01-05") fails :unreadable(
+    :tag, :missing_zone,
+  )
+}
+
+// Each has its earliest and latest second at +01:00, counted from the start of January 5 there.
+const samples: [(Str, Int, Int); 7] = [
+  ("2027-01-04", -86_400, -1),
+  ("2027-01-04T22:59:59Z", -1, -1),
+  ("2027-01-05", 0, 86_399),
+  ("2027-01-04T23:00:00Z", 0, 0),
+  ("2027-01-05T22:59:59Z", 86_399, 86_399),
+  ("2027-01-05T23:00:00Z", 86_400, 86_400),
+  ("2027-01-06", 86_400, 172_799),
+]
+
+test "any four dates around a day's ends are ordered as comparing every pair says" {
+  start = 1_799_103_600
+  for choice in 0..7.pow(4) {
+    picked = List.filled_by(4, i => samples[choice / 7.pow(i) % 7])
+    dates = picked.map(sample => sample.0)
+    var clash: (Dated, Dated)? = none
+    for below in 0..4 {
+      for above in reverse 0..below {
+        if clash is none and picked[below].1 > picked[above].2 {
+          clash = (
+            entry_at(u8(above), start + picked[above].1),
+            entry_at(u8(below), start + picked[below].1),
+          )
+        }
+      }
+    }
+
+    if clash is some(pair) {
+      expect resolve_at("+01:00", "2", dates) fails :out_of_order(above, below)
+        and (above, below) == pair
+    } else {
+      expect resolve_at("+01:00", "2", dates).seconds == start + picked[1].1
+    }
+  }
+}
