@@ -128,6 +128,15 @@ pub spec fn is_top_future(dated: Dated, entries: [Entry], offset: Offset?, now: 
     and every i in 0..index { entries[i].earliest(offset) <= now.seconds() }
 }
 
+// Returns each entry's earliest second, or fails if any is unreadable, misplaced or in the future.
+pub fn check_dates(entries: [Entry], now: Moment, offset: Offset?) -> List<Dated> fails Refusal {
+  dates = read_dates(entries, offset)
+
+  // An entry may be in the future even if a day alone that's above it isn't.
+  for dated in dates { refuse_future(dated, now) }
+  dates
+}
+
 pub spec fn is_repeated(entries: [Entry], version: Str) -> Bool {
   any second in 0..entries.size {
     any first in 0..second {
@@ -172,11 +181,7 @@ pub fn pick_entry(entries: [Entry], version: Str, now: Moment, offset: Offset? =
     fails :repeated_version(above, below) and are_both_for(version, above, below, entries)
   }
 
-  dates = read_dates(entries, offset)
-
-  // An entry may be in the future even if a day alone that's above it isn't.
-  for dated in dates { refuse_future(dated, now) }
-
+  dates = check_dates(entries, now, offset)
   first = try entries.find_where(entry => entry.version == version)
   if entries.find_last_where(entry => entry.version == version) is some(last) and last != first {
     fail Refusal.repeated_version(dates[first].origin, dates[last].origin)

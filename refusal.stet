@@ -25,6 +25,13 @@ pub type Refusal =
   // Nothing else is wrong, but the date that would decide is a negative timestamp.
   | before_1970(Dated)
 
+// The further reasons that only a changelog's text can give.
+pub type TextRefusal =
+  // The text isn't blank, so it's probably in another format.
+  | no_entries
+  // The version isn't found, and the entry at this index has none, so it may be the release's.
+  | no_version(Size)
+
 Origin is Shown {
   fn text(self) -> Text {
     match self {
@@ -51,6 +58,15 @@ Refusal is Shown {
         "version {version} has no entry and no tag; the top entry is {top}"
       :no_source => "no source has a date for this version"
       :before_1970(dated) => "{dated} is before 1970"
+    }
+  }
+}
+
+TextRefusal is Shown {
+  fn text(self) -> Text {
+    match self {
+      :no_entries => "the changelog isn't blank, but has no entry in this format"
+      :no_version(index) => "changelog entry {index + 1} has no version, and may be this release's"
     }
   }
 }

@@ -6,12 +6,13 @@ must be proved
 must not panic
 must terminate
 
-import ./changelog { pick_entry }
+import ./changelog { check_dates, pick_entry }
 import ./dated { read_dated, refuse_future }
 import ./dates/lines { find_day }
 import ./dates/offset as offsets
 import ./dates/problem
 import ./file_times { newest_file }
+import ./formats/text as texts { find_unversioned, read_entries }
 import ./refusal
 import ./resolution
 
@@ -19,12 +20,14 @@ pub type OffsetMinutes = offsets.OffsetMinutes
 
 pub type Entry = changelog.Entry
 pub type FileTime = file_times.FileTime
+pub type Format = texts.Format
 pub type Offset = offsets.Offset
 pub type Resolution = resolution.Resolution
 pub type SetAside = resolution.SetAside
 pub type Origin = refusal.Origin
 pub type Dated = refusal.Dated
 pub type Refusal = refusal.Refusal
+pub type TextRefusal = refusal.TextRefusal
 pub type DateProblem = problem.DateProblem
 
 // Returns the timestamp of a release. The changelog's entry for `version` decides, failing that the
@@ -46,7 +49,41 @@ pub fn resolve<E>(
   claim if succeeds { Moment.from_seconds(result.seconds) <= now }
   claim if succeeds { result.seconds >= 0 }
 
-  listed = entries()
+  resolve_listed(version, now, entries(), tag_date, files, offset)
+}
+
+// Like `resolve`, for the entries in a changelog's text. The files are only asked for if the text
+// is blank and there's no tag.
+pub fn resolve_text<E>(
+  version: Str,
+  now: Moment,
+  text: Str,
+  format: Format,
+  tag_date: readonly fn() -> Text? fails E,
+  files: readonly fn() -> List<FileTime> fails E,
+  offset: Offset? = none,
+) -> Resolution fails Refusal | TextRefusal | E uses nothing {
+  claim if succeeds { Moment.from_seconds(result.seconds) <= now }
+  claim if succeeds { result.seconds >= 0 }
+
+  listed = read_entries(text, format)
+  if find_unversioned(listed, version) is some(index) {
+    // A fault in the dates blocks every version, so it's reported first.
+    _ = check_dates(listed, now, offset)
+    fail TextRefusal.no_version(index)
+  }
+
+  resolve_listed(version, now, listed, tag_date, files, offset)
+}
+
+fn resolve_listed<E>(
+  version: Str,
+  now: Moment,
+  listed: [Entry],
+  tag_date: readonly fn() -> Text? fails E,
+  files: readonly fn() -> List<FileTime> fails E,
+  offset: Offset?,
+) -> Resolution fails Refusal | E {
   entry = pick_entry(listed, version, now, offset)
   day_alone_at = if is_day_alone(entry, listed) { offset } else { none }
   tag = read_tag(tag_date(), now)

@@ -3,7 +3,7 @@
 
 import cli
 import io
-import sourcedate { Entry, FileTime }
+import sourcedate { FileTime }
 
 // Prints a release's build timestamp.
 data Options {
@@ -17,51 +17,6 @@ Options is cli.Cli {
   version as "VERSION", changelog as "CHANGELOG", files as "FILE"
 }
 
-data NoHeading { index: Size }
-
-NoHeading is Shown {
-  fn text(self) -> Text {
-    "changelog entry {@index + 1} has no readable heading, and may be for this version"
-  }
-}
-
-// Fails if an entry with no heading may be the release's, since another source would then decide.
-fn entries_for(version: Str, changelog: Str) -> List<Entry> {
-  entries = debian_entries(changelog)
-  is_listed = not version.is_empty() and entries.any(entry => entry.version == version)
-  if not is_listed and entries.find_where(entry => entry.version.is_empty()) is some(index) {
-    fail NoHeading { index }
-  }
-
-  entries
-}
-
-// An entry runs from a heading, "name (version) suite; urgency=low", to a " -- " trailer. One that
-// lacks either is kept, so that its date is still checked or its lack of one is reported.
-fn debian_entries(changelog: Str) -> List<Entry> {
-  var entries = List<Entry>()
-  for line in changelog.lines() {
-    if heading_version(line) is some(version) {
-      entries.push(Entry { version, date_line: "" })
-    } else if line.starts_with(" -- ") {
-      if edit entries.last() is some(entry) and entry.date_line.is_empty() {
-        entry.date_line = line
-      } else {
-        entries.push(Entry { version: "", date_line: line })
-      }
-    }
-  }
-
-  entries
-}
-
-fn heading_version(line: Str) -> Str? {
-  if (try line.get(0)).is_space() { return none }
-  (_, rest) = line.cut(' ')
-  (version, suites) = (try rest?.strip_prefix("(")).cut(')')
-  if (try suites).has(';') { version } else { none }
-}
-
 fn file_time(file: cli.File) -> FileTime {
   stat = io.stat(file.path()) else fail io.error(file.path(), :missing)
   FileTime { path: file.text(), modified: stat.modified.moment() }
@@ -69,10 +24,11 @@ fn file_time(file: cli.File) -> FileTime {
 
 fn main() -> u8 {
   options = cli.read<Options>("demo") catch e { return cli.report(e) }
-  resolution = sourcedate.resolve(
+  resolution = sourcedate.resolve_text(
     options.version,
     Clock.now(),
-    entries: () => entries_for(options.version, io.read_text(options.changelog.path())),
+    io.read_text(options.changelog.path()),
+    :debian,
     tag_date: () => options.tag_date,
     files: () => options.files.map(file_time),
   )

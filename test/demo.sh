@@ -59,7 +59,7 @@ expect 0 SOURCE_DATE_EPOCH=1793610000 \
 
 # An entry whose heading can't be read may be the release's, so no other source stands in for it.
 sed 's/(1.1-1) unstable;/(1.1-1) unstable/' changelog > damaged
-no_heading="error: changelog entry 1 has no readable heading, and may be for this version"
+no_heading="error: changelog entry 1 has no version, and may be this release's"
 expect 1 "" "$no_heading" 1.1-1 damaged old.c
 expect 1 "" "$no_heading" "" damaged old.c
 expect 0 SOURCE_DATE_EPOCH=1780315200 \

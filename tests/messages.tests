@@ -106,3 +106,16 @@ test "a date that can't be used is named with its source and its problem" {
     == "can't use the date of changelog entry 2 (1.0): {problem}"
   expect message([entry("2.0", at(200))], line) == "can't use the date of the tag: {problem}"
 }
+
+fn text_message(text: Str, format: sourcedate.Format) -> Text {
+  "{sourcedate.resolve_text("2.0", now, text, format, () => none, () => [])}" catch refusal {
+    "{refusal}"
+  }
+}
+
+test "a refusal of a changelog's text says what's wrong with it" {
+  expect text_message("News", :debian)
+    == "the changelog isn't blank, but has no entry in this format"
+  expect text_message("tern (3.0) sid;\n -- <ann> {at(300)}\n -- <ann> {at(200)}", :debian)
+    == "changelog entry 2 has no version, and may be this release's"
+}

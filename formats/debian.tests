@@ -1,0 +1,24 @@
+const sample: Str = embed "../demo/changelog"
+
+fn entries_in(text: Str) -> List<Entry> { debian_entries(text.lines()) }
+
+test "each heading is paired with its trailer" {
+  [newer, older] = entries_in(sample) else panic("the sample has two entries")
+  expect newer.version == "1.1-1" and newer.date_line.ends_with("02 Nov 2026 09:30:00 +0100")
+  expect older.version == "1.0-1" and older.date_line.ends_with("01 Jun 2026 14:00:00 +0200")
+}
+
+test "an entry with no trailer doesn't take the next one's date" {
+  entries = entries_in("tern (1.2-1) UNRELEASED; urgency=low\n\n{sample}")
+  expect entries.size == 3 and entries[0] == Entry { version: "1.2-1", date_line: "" }
+}
+
+test "a trailer with no heading doesn't replace the date above it" {
+  entries = entries_in(sample.replace("tern (1.0-1)", "tern 1.0-1"))
+  expect entries.size == 2 and entries[0] == entries_in(sample)[0]
+}
+
+test "an indented line isn't a heading" {
+  entries = entries_in(sample.replace("  * Initial release.", "\tcall (twice) at exit;"))
+  expect entries == entries_in(sample)
+}

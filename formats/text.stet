@@ -1,0 +1,25 @@
+// Reads the entries in a changelog's text.
+
+import ../changelog { Entry }
+import ../refusal { TextRefusal }
+import ./debian { debian_entries }
+
+pub type Format = debian
+
+// Returns the entries from the top. An entry that lacks a version or a date has an empty one.
+pub fn read_entries(text: Str, format: Format) -> List<Entry> fails TextRefusal {
+  lines = text.lines()
+  entries = match format {
+    :debian => debian_entries(lines)
+  }
+
+  if entries.is_empty() and not text.is_blank() { fail TextRefusal.no_entries }
+  entries
+}
+
+// If the version isn't found, returns the index of the first entry that has none, and so may be
+// its.
+pub fn find_unversioned(entries: [Entry], version: Str) -> Size? {
+  if not version.is_empty() and entries.any(entry => entry.version == version) { return none }
+  entries.find_where(entry => entry.version.is_empty())
+}

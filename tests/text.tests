@@ -1,0 +1,90 @@
+// Changelogs that are handed over as text.
+
+import sourcedate { FileTime, Format, Offset, Refusal, Resolution, TextRefusal }
+
+const now = Moment.from_seconds(1_799_310_600)  // 2027-01-07T08:30:00Z
+const june = "2026-06-01T12:00:00Z"
+
+const one_file: List<FileTime> = [
+  FileTime { path: "a.c", modified: Moment.from_seconds(1_799_000_000) },
+]
+
+const debian: Str = embed "../demo/changelog"
+
+fn resolve(
+  version: Str,
+  text: Str,
+  format: Format,
+  offset: Str = "",
+  tag: Text? = none,
+  files: [FileTime] = [],
+) -> Resolution {
+  sourcedate.resolve_text(
+    version,
+    now,
+    text,
+    format,
+    () => tag,
+    () => copy files,
+    Offset.parse(offset),
+  )
+}
+
+test "a Debian changelog has the same record at any offset" {
+  expect resolve("1.1-1", debian, :debian, each("", "-12:00", "+14:00")) == Resolution {
+    seconds: 1_793_608_200,
+    decided_by: :entry(0, "1.1-1"),
+    set_aside: [:no_tag, :files_not_needed],
+  }
+}
+
+test "a Debian changelog may have CRLF and a byte order mark" {
+  text = "\u{feff}" + debian.replace("\n", "\r\n")
+  expect resolve("1.1-1", text, :debian).seconds == 1_793_608_200
+}
+
+test "blank text lets the files decide" {
+  text = each("", "  \n \r\n", "\u{feff}", "\u{feff}\n")
+  expect resolve("1.0", text, each(Format.all), files: one_file).seconds == 1_799_000_000
+}
+
+test "any other text with no entry is refused, even with a tag or a file" {
+  tag = each(none, some(june))
+  expect resolve(
+    "1.0",
+    "No news.\n",
+    each(Format.all),
+    "",
+    tag,
+    one_file,
+  ) fails TextRefusal.no_entries
+}
+
+test "an entry with no version only stops a version that isn't found" {
+  text = debian.replace("tern (1.1-1)", "tern 1.1-1")
+  tag = each(none, some(june))
+  expect resolve("1.0-1", text, :debian, "", tag).seconds == 1_780_315_200
+  expect resolve(each("1.1-1", ""), text, :debian, "", tag) fails TextRefusal.no_version(0)
+}
+
+test "the first entry with no version is named" {
+  expect resolve("1.0-1", debian.replace("tern (", "tern "), :debian) fails TextRefusal.no_version(
+    0
+  )
+}
+
+test "an entry with no version still has its date checked" {
+  text = debian.replace("tern (1.0-1)", "tern 1.0-1")
+  version = each("1.1-1", "1.0-1")
+  expect resolve(version, text.replace("Jun", "Dec"), :debian) fails Refusal.out_of_order(_, _)
+  expect resolve(version, text.replace("+0200", "EST"), :debian) fails Refusal.unreadable(
+    :entry(1, ""),
+    :ambiguous_zone,
+  )
+  expect resolve(version, text.replace("Nov 2026", "Nov 2027"), :debian) fails Refusal.in_future(_)
+}
+
+test "an entry that the caller makes with an empty version doesn't stop the tag" {
+  made = sourcedate.Entry { version: "", date_line: june }
+  expect sourcedate.resolve("1.0", now, () => [made], () => june, () => []).decided_by == :tag
+}
