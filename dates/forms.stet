@@ -200,6 +200,14 @@ pub fn leading_day(words: [[u8]]) -> Day? {
   if found.midnight.spells_day() { found } else { none }
 }
 
+// Whether the last word is part of the date, and so isn't an author's name or a version.
+pub fn ends_in_date(words: [[u8]]) -> Bool {
+  // Only a Unix date has words after it, and it takes six.
+  if find_fields(words) is not none { return words.size <= 6 }
+  day = leading_day(words) else return false
+  words.size == day.word_count or (words.size == day.word_count + 1 and words.any(has_time))
+}
+
 fn named_day(year: [u8], month: [u8], day: [u8], word_count: Size) -> Day? {
   if named_month(month) is none { return none }
   Day { midnight: Fields { year, month, day, clock: "00:00", zone: "Z" }, word_count }

@@ -3,14 +3,16 @@
 import ../changelog { Entry }
 import ../refusal { TextRefusal }
 import ./debian { debian_entries }
+import ./rpm { rpm_entries }
 
-pub type Format = debian
+pub type Format = debian | rpm
 
 // Returns the entries from the top. An entry that lacks a version or a date has an empty one.
 pub fn read_entries(text: Str, format: Format) -> List<Entry> fails TextRefusal {
   lines = text.lines()
   entries = match format {
     :debian => debian_entries(lines)
+    :rpm => rpm_entries(lines)
   }
 
   if entries.is_empty() and not text.is_blank() { fail TextRefusal.no_entries }

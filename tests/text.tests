@@ -88,3 +88,27 @@ test "an entry that the caller makes with an empty version doesn't stop the tag"
   made = sourcedate.Entry { version: "", date_line: june }
   expect sourcedate.resolve("1.0", now, () => [made], () => june, () => []).decided_by == :tag
 }
+
+const rpm = """
+  %description
+  * fast
+  %changelog
+  * Tue Jan 05 2027 Ann Lee <ann@example.org> - 1:1.2-1
+  - Fix a crash
+  * Tue Jan  5 09:30:00 UTC 2027 Bo Ek <bo@example.org> 1.1-2
+  * Mon Nov 02 2026 Ann Lee - 1.1-1
+  * Mon Jun 01 2026 Ann Lee <ann@example.org>
+  """
+
+test "an RPM changelog's entries may be days or Unix dates" {
+  text = rpm.replace("\n", each("\n", "\r\n"))
+  expect resolve("1:1.2-1", text, :rpm, "+00:00").seconds == 1_799_107_200
+  expect resolve("1.1-2", text, :rpm, "+00:00").seconds == 1_799_141_400
+  expect resolve("1.1-1", text, :rpm, "+00:00").seconds == 1_793_577_600
+}
+
+test "an RPM entry with no version stops a version that isn't found, even with a tag" {
+  expect resolve("1.0-1", rpm, :rpm, "+00:00", each(none, some(june))) fails TextRefusal.no_version(
+    3
+  )
+}

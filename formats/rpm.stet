@@ -1,0 +1,32 @@
+// Splits an RPM changelog, or a whole spec file, into entries.
+
+import ../changelog { Entry }
+import ../dates/forms { ends_in_date }
+import ../dates/lines { find_day }
+
+pub fn rpm_entries(lines: [Str]) -> List<Entry> {
+  start = (lines.find_where(line => line.trim_end() == "%changelog") else -1) + 1
+  lines[start..].filter_map(rpm_entry)
+}
+
+// Reads "* Tue Jan 05 2027 Ann Lee <ann@example.org> - 1.2-1", or returns none if there's no star.
+fn rpm_entry(line: Str) -> Entry? {
+  heading = try line.strip_prefix("*")
+  words = heading.words().list()
+  has_version = words.last()?.get(0) is some(c)
+    and c.is_digit()
+    and not ends_in_date(heading.bytes.words().list())
+
+  if has_version {
+    Entry { version: words[words.size - 1], date_line: date_line(words[..words.size - 1]) }
+  } else {
+    Entry { version: "", date_line: date_line(words) }
+  }
+}
+
+// A day is cut from its author, so that with no offset it's refused for its zone and not its form.
+fn date_line(words: [Str]) -> Text {
+  line = "* " + words.join(" ")
+  day = find_day(line) else return line
+  words.first_items(day.word_count).join(" ")
+}
