@@ -27,6 +27,8 @@ pub type Refusal =
 
 // The further reasons that only a changelog's text can give.
 pub type TextRefusal =
+  // The Markdown fence on the line with this index, which is 0 at the top, is never closed.
+  | unclosed_fence(Size)
   // The text isn't blank, so it's probably in another format.
   | no_entries
   // The version isn't found, and the entry at this index has none, so it may be the release's.
@@ -65,6 +67,7 @@ Refusal is Shown {
 TextRefusal is Shown {
   fn text(self) -> Text {
     match self {
+      :unclosed_fence(index) => "the fence on line {index + 1} of the changelog is never closed"
       :no_entries => "the changelog isn't blank, but has no entry in this format"
       :no_version(index) => "changelog entry {index + 1} has no version, and may be this release's"
     }

@@ -3,9 +3,10 @@
 import ../changelog { Entry }
 import ../refusal { TextRefusal }
 import ./debian { debian_entries }
+import ./markdown { markdown_entries }
 import ./rpm { rpm_entries }
 
-pub type Format = debian | rpm
+pub type Format = debian | rpm | markdown
 
 // Returns the entries from the top. An entry that lacks a version or a date has an empty one.
 pub fn read_entries(text: Str, format: Format) -> List<Entry> fails TextRefusal {
@@ -13,6 +14,7 @@ pub fn read_entries(text: Str, format: Format) -> List<Entry> fails TextRefusal 
   entries = match format {
     :debian => debian_entries(lines)
     :rpm => rpm_entries(lines)
+    :markdown => markdown_entries(lines)
   }
 
   if entries.is_empty() and not text.is_blank() { fail TextRefusal.no_entries }

@@ -114,6 +114,8 @@ fn text_message(text: Str, format: sourcedate.Format) -> Text {
 }
 
 test "a refusal of a changelog's text says what's wrong with it" {
+  expect text_message("# News\n\n```\n", :markdown)
+    == "the fence on line 3 of the changelog is never closed"
   expect text_message("News", :debian)
     == "the changelog isn't blank, but has no entry in this format"
   expect text_message("tern (3.0) sid;\n -- <ann> {at(300)}\n -- <ann> {at(200)}", :debian)

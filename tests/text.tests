@@ -112,3 +112,80 @@ test "an RPM entry with no version stops a version that isn't found, even with a
     3
   )
 }
+
+const markdown = """
+  # Changelog
+  ## [Unreleased](https://example.org/compare/v1.2.0...HEAD)
+  ## 1.3.0 (unreleased)
+  ## [1.2.0] - 2027-01-05
+  ### Fixed
+  ```
+  ## 9.9 - 2030-01-01
+  ```
+  ## [1.1.0](https://example.org/v1.1.0) (2026-11-02) [YANKED]
+  ## 1.0.0 - 2026-06-01T12:00:00Z
+  ## Notes
+  """
+
+test "a Markdown changelog's entries may be days or times" {
+  text = markdown.replace("\n", each("\n", "\r\n"))
+  paris = Offset { minutes_east: 60 }
+  for index, (version, seconds, day_alone_at) in [
+    ("1.2.0", 1_799_103_600, some(paris)),
+    ("1.1.0", 1_793_574_000, some(paris)),
+    ("1.0.0", 1_780_315_200, none),
+  ] {
+    found = resolve(version, text, :markdown, "+01:00")
+    expect found.seconds == seconds and found.decided_by == :entry(index, version)
+    expect found.day_alone_at == day_alone_at
+    expect resolve(version, text, :markdown) fails Refusal.unreadable(
+      :entry(0, "1.2.0"),
+      :missing_zone,
+    )
+  }
+
+  expect resolve(each("1.3.0", "9.9"), text, :markdown, "+01:00") fails Refusal.unlisted_version(
+    _, _,
+  )
+}
+
+test "a day is later than its tag if its first second is" {
+  expect with_tag("2027-01-05T00:00:00+01:00").seconds == 1_799_103_600
+  expect with_tag("2027-01-04T23:59:59+01:00") fails Refusal.later_than_tag(entry, tag)
+    and entry.seconds == 1_799_103_600
+    and tag.seconds == 1_799_103_599
+  expect with_tag("2027-01-05") fails Refusal.unreadable(:tag, :missing_zone)
+}
+
+fn with_tag(tag: Str) -> Resolution { resolve("1.2.0", markdown, :markdown, "+01:00", tag) }
+
+test "Markdown that's read as Debian is refused, even with a tag or a file" {
+  files = one_file[..each(0, 1)]
+  expect resolve(
+    "1.2.0",
+    markdown,
+    :debian,
+    "+01:00",
+    each(none, some(june)),
+    files,
+  ) fails TextRefusal.no_entries
+}
+
+test "a heading with no date blocks every version, even after a byte order mark" {
+  text = "{each("", "\u{feff}")}## 1.4.0\n{markdown}"
+  version = each("1.4.0", "1.2.0", "1.1.0", "1.0.0", "0.9")
+  expect resolve(version, text, :markdown, "+01:00") fails Refusal.unreadable(
+    :entry(0, "1.4.0"),
+    :unknown_form,
+  )
+}
+
+test "a fence that's never closed is refused, even below the version's entry" {
+  expect resolve(
+    "1.2.0",
+    markdown + "\n```",
+    :markdown,
+    "+01:00",
+    june,
+  ) fails TextRefusal.unclosed_fence(11)
+}

@@ -1,0 +1,95 @@
+// Splits a Markdown changelog into entries.
+
+import ../changelog { Entry }
+import ../refusal { TextRefusal }
+
+const spaces = ascii_set(" \t")
+const backtick = ascii_set("`")
+
+// What may come before an opening fence: an indent, or the marker of a list's item.
+const margin = ascii_set(" -+*.)0123456789")
+
+// The backticks that open a block of code, by where they start and how many there are.
+data Fence { column: Size, size: Size, starts_item: Bool }
+
+pub fn markdown_entries(lines: [Str]) -> List<Entry> fails TextRefusal {
+  var entries = List<Entry>(), open: Fence? = none, opened_at: Size = 0
+  for index, line in lines {
+    if open is some(fence) {
+      if fence.is_cut_off_by(line) { break }
+      if fence.is_closed_by(line) { open = none }
+    } else if markdown_entry(line) is some(entry) {
+      entries.push(entry)
+    } else {
+      open = opening_fence(line)
+      opened_at = index
+    }
+  }
+
+  if open is not none { fail TextRefusal.unclosed_fence(opened_at) }
+  entries
+}
+
+// Fences are told from other backticks as CommonMark does it. To take one for the other would hide
+// every entry up to the next fence.
+fn opening_fence(line: [u8]) -> Fence? {
+  column = line.skip(0, margin)
+  end = line.skip(column, backtick)
+  if column > 3 or end - column < 3 or line[end..].has('`') { return none }
+  Fence { column, size: end - column, starts_item: line.skip(0, spaces) < column }
+}
+
+fn Fence.is_closed_by(self, line: [u8]) -> Bool {
+  marks = line.trim()
+  line.skip(0, spaces) <= @column + 3 and marks.size >= @size and marks.all(c => c == '`')
+}
+
+// A list's item ends at a line with no indent, so a fence that starts one has to be closed by then.
+fn Fence.is_cut_off_by(self, line: [u8]) -> Bool {
+  @starts_item and line.first() is some(c) and not c.is_space()
+}
+
+// Returns none if the line isn't a heading, or is one that's left out.
+fn markdown_entry(line: Str) -> Entry? {
+  heading = without_link((try line.strip_prefix("## ")).trim())
+  (name, rest) = cut_word(heading)
+  if not name.bytes.any(c => c.is_digit()) { return none }
+
+  date_line = date_after(rest) else ""
+  if date_line.equals_no_case_ascii("unreleased") { return none }
+  version = if name.strip_prefix("[") is some(inside) {
+    inside.strip_suffix("]") else ""
+  } else {
+    name
+  }
+
+  Entry { version, date_line }
+}
+
+// Drops the (address) or the [reference] that follows a version in square brackets.
+fn without_link(heading: Str) -> Text {
+  if not heading.starts_with("[") { return heading }
+  (name, after) = heading.cut(']')
+  link = after else return heading
+
+  // An address may have round brackets of its own, so it ends at one that a space follows.
+  rest = match link.get(0) {
+    some('(') => link.cut_text(") ").1 else ""
+    some('[') => link.cut(']').1 else ""
+    else => return heading
+  }
+
+  "{name}] {rest}"
+}
+
+// Returns the date in "- DATE" or "(DATE)", either of which may end in [YANKED].
+fn date_after(rest: Str) -> Str? {
+  written = rest.trim_suffix("[YANKED]").trim_end()
+  if cut_word(written) is ("-", date) { return date }
+  written.strip_prefix("(")?.strip_suffix(")")?.trim()
+}
+
+fn cut_word(text: Str) -> (Str, Str) {
+  (word, rest) = text.cut_in(spaces)
+  (word, (rest else "").trim_start())
+}
