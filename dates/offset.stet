@@ -17,3 +17,10 @@ Offset is Shown {
     "{sign}{(minutes / 60).zero_pad(2)}:{(minutes % 60).zero_pad(2)}"
   }
 }
+
+// This lets a program take an offset from its command line or its settings.
+pub Offset is FromText {
+  misfit = "must be an offset from -23:59 to +23:59"
+
+  fn read(text: Str) -> Offset? { Offset.parse(text) }
+}

@@ -1,20 +1,22 @@
-// A program that uses the package. It prints SOURCE_DATE_EPOCH for a release that has a Debian
+// A program that uses the package. It prints SOURCE_DATE_EPOCH for a release that has a
 // changelog, and logs how that was chosen.
 
 import cli
 import io
-import sourcedate { FileTime }
+import sourcedate { FileTime, Format, Offset }
 
 // Prints a release's build timestamp.
 data Options {
   version: Text,
   changelog: cli.File,
   files: List<cli.File>,  // the tracked files
-  tag_date: Text?,        // the date of the release's tag, if it has one
+  tag_date: Text?,  // the date of the release's tag, if it has one
+  format: Format = :debian,  // the changelog's format
+  offset: Offset?,  // the project's offset, such as +01:00, for entries that are days alone
 }
 
 Options is cli.Cli {
-  version as "VERSION", changelog as "CHANGELOG", files as "FILE"
+  version as "VERSION", changelog as "CHANGELOG", files as "FILE", format as "--format"
 }
 
 fn file_time(file: cli.File) -> FileTime {
@@ -28,9 +30,10 @@ fn main() -> u8 {
     options.version,
     Clock.now(),
     io.read_text(options.changelog.path()),
-    :debian,
+    options.format,
     tag_date: () => options.tag_date,
     files: () => options.files.map(file_time),
+    offset: options.offset,
   )
 
   Log.line("chose {resolution}")

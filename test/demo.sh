@@ -6,7 +6,7 @@ folder=$PWD/tmp/demo-test
 mkdir -p "$folder"
 trap 'rm -r "$folder"' EXIT
 stet build demo/main.stet -o "$folder/demo" > /dev/null
-cp demo/changelog "$folder"
+cp demo/changelog demo/CHANGELOG.md "$folder"
 cd "$folder"
 
 # Takes the exit code, the output and the log, and then the demo's arguments.
@@ -28,6 +28,29 @@ expect 0 SOURCE_DATE_EPOCH=1780315200 \
 expect 1 "" \
   "error: changelog entry 1 (1.1-1) at 1793608200 is later than the tag at 1793608199" \
   1.1-1 changelog --tag-date 2026-11-02T09:29:59+01:00
+
+# The format is Debian unless it's given, and an offset only matters to a day alone.
+others="there's no tag; file times weren't needed"
+for offset in "" "--offset -12:00" "--offset +14:00"; do
+  expect 0 SOURCE_DATE_EPOCH=1793608200 \
+    "chose \"1793608200, from changelog entry 1 (1.1-1); $others\"" \
+    1.1-1 changelog $offset
+done
+
+expect 0 SOURCE_DATE_EPOCH=1793574000 \
+  "chose \"1793574000, from changelog entry 2 (1.1.0), a day alone at +01:00; $others\"" \
+  1.1.0 CHANGELOG.md --format markdown --offset +01:00
+expect 1 "" "error: can't use the date of changelog entry 1 (1.2.0): it has no time zone" \
+  1.1.0 CHANGELOG.md --format markdown
+expect 1 "" "error: the changelog isn't blank, but has no entry in this format" \
+  1.1.0 CHANGELOG.md changelog --tag-date 2026-11-02T10:00:00Z
+expect 2 "" "demo: --offset must be an offset from -23:59 to +23:59 (see --help)" \
+  1.1.0 CHANGELOG.md --format markdown --offset +24:00
+
+echo '* Mon Nov 02 2026 Ann Lee - 1.1-1' > tern.spec
+expect 0 SOURCE_DATE_EPOCH=1793608200 \
+  "chose \"1793608200, from changelog entry 1 (1.1-1), a day alone at -08:30; $others\"" \
+  1.1-1 tern.spec --format rpm --offset -08:30
 
 # A file's name can't start a line of its own in the log.
 two_lines=$(printf 'new\nline')
