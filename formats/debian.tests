@@ -22,3 +22,15 @@ test "an indented line isn't a heading" {
   entries = entries_in(sample.replace("  * Initial release.", "\tcall (twice) at exit;"))
   expect entries == entries_in(sample)
 }
+
+test "an entry with no trailer doesn't take the date of one whose heading is damaged" {
+  damaged = sample.replace("(1.1-1) unstable;", each("1.1-1 unstable;", "(1.1-1) unstable"))
+  entries = entries_in("tern (1.2-1) UNRELEASED; urgency=low\n\n{damaged}")
+  expect entries.size == 3 and entries[0] == Entry { version: "1.2-1", date_line: "" }
+  expect entries[1] == Entry { ..entries_in(sample)[0], version: "" }
+}
+
+test "other lines with no indent are skipped" {
+  line = each("Old Changelog:", "Set urgency=high for 1.0", "# tern 0.9 unstable; urgency=low")
+  expect entries_in(sample.replace("  * Initial release.", line)) == entries_in(sample)
+}
