@@ -95,6 +95,8 @@ pub fn read_dates(entries: [Entry], offset: Offset? = none) -> List<Dated> fails
   for index, entry in entries {
     invariant dates.size == index and is_in_order(entries, offset, index)
     invariant every i, dated in dates { is_entry(dated, entries, offset, i) }
+    invariant ends.size == index
+    invariant every i, end in ends { end == entries[i].latest(offset) and earliest_end <= end }
 
     origin = Origin.entry(index, entry.version)
     span = read_span(entry.date_line, offset) catch problem {
@@ -145,7 +147,7 @@ pub spec fn is_repeated(entries: [Entry], version: Str) -> Bool {
   }
 }
 
-// Whether these name two different entries, the upper one first, and both are for this version.
+// Whether these name two different entries, which are this version's first and its last.
 pub spec fn are_both_for(version: Str, above: Origin, below: Origin, entries: [Entry]) -> Bool {
   above is :entry(first, first_name)
     and below is :entry(second, second_name)
@@ -154,6 +156,9 @@ pub spec fn are_both_for(version: Str, above: Origin, below: Origin, entries: [E
     and entries[second].version == version
     and first_name == version
     and second_name == version
+    and every i, entry in entries {
+      if entry.version == version { first <= i <= second }
+    }
 }
 
 // Checks the whole changelog, and returns the date of the version's entry if it has one.

@@ -244,3 +244,49 @@ pub proof fn copies_agree(
       and second == first
   }
 }
+
+// If no entry is a day alone, the offset changes nothing: not the timestamp, the record or the
+// refusal.
+pub proof fn offsets_agree(
+  version: Str,
+  now: Moment,
+  entries: [Entry],
+  offset: Offset?,
+  other_offset: Offset?,
+  tag: Text?,
+  files: [FileTime],
+) {
+  require every entry in entries { find_day(entry.date_line) is none }
+
+  claim if resolve_answers(version, now, entries, offset, tag, files) returns first {
+    resolve_answers(version, now, entries, other_offset, tag, files) returns second
+      and second == first
+  }
+
+  claim if resolve_answers(version, now, entries, offset, tag, files) fails first {
+    resolve_answers(version, now, entries, other_offset, tag, files) fails second
+      and second == first
+  }
+
+  prove every entry in entries {
+    entry.is_readable(offset) == entry.is_readable(other_offset)
+      and entry.earliest(offset) == entry.earliest(other_offset)
+      and entry.latest(offset) == entry.latest(other_offset)
+  }
+
+  prove every count: Int {
+    is_in_order(entries, offset, count) == is_in_order(entries, other_offset, count)
+  }
+
+  prove if read_dates(entries, offset) fails first {
+    read_dates(entries, other_offset) fails second and second == first
+  }
+
+  prove if changelog.pick_entry(entries, version, now, offset) fails first {
+    changelog.pick_entry(entries, version, now, other_offset) fails second and second == first
+  }
+
+  prove if changelog.pick_entry(entries, version, now, offset) returns first {
+    changelog.pick_entry(entries, version, now, other_offset) returns second and second == first
+  }
+}

@@ -107,6 +107,8 @@ fn resolve_listed<E>(
 }
 
 fn is_day_alone(picked: Dated?, entries: [Entry]) -> Bool {
+  proved require if picked?.origin is some(:entry(index, _)) { index < entries.size }
+
   picked?.origin is some(:entry(index, _)) and find_day(entries[index].date_line) is not none
 }
 

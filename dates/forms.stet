@@ -183,8 +183,34 @@ pub fn has_only_rpm_author_after(words: [[u8]], day_size: Size) -> Bool {
 // A day that's written in `word_count` words. Its fields are those of its midnight in UTC.
 pub data Day { midnight: Fields, word_count: Size }
 
+// Whether the words begin with this day, as 2027-01-05, Tue Jan 05 2027 or 5 January 2027. The last
+// may have a weekday before it.
+pub spec fn begins_with_day(words: [[u8]], day: Day) -> Bool {
+  Fields { year, month, day: number, clock, zone } = day.midnight
+  is_named = named_month(month) is not none
+  clock == "00:00"
+    and zone == "Z"
+    and day.midnight.is_well_formed()
+    and day.word_count <= words.size
+    and match day.word_count {
+      1 => month.size == 2 and number.size == 2 and words[0] == year + "-" + month + "-" + number
+      3 => is_named and words[0] == number and words[1] == month and words[2] == year
+      4 => is_named
+        and is_weekday(words[0])
+        and words[3] == year
+        and ((words[1] == month and words[2] == number)
+          or (words[1] == number and words[2] == month))
+      else => false
+    }
+}
+
 // Returns the day that the words begin with, which needn't be in the calendar.
 pub fn leading_day(words: [[u8]]) -> Day? {
+  claim if result is some(day) { begins_with_day(words, day) }
+  claim every day: Day {
+    if begins_with_day(words, day) { result == day }
+  }
+
   found = match words {
     [first, ..] if iso_fields(first, "00:00", "Z") is some(midnight) => Day {
       midnight,

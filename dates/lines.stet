@@ -2,8 +2,8 @@
 
 import ./fields { Fields }
 import ./forms {
-  Day, find_fields, has_only_author_after, has_only_rpm_author_after, is_day_alone, is_written,
-  leading_day,
+  Day, begins_with_day, find_fields, has_only_author_after, has_only_rpm_author_after, is_day_alone,
+  is_written, leading_day,
 }
 import ./offset { Offset }
 import ./problem { DateProblem }
@@ -78,12 +78,26 @@ pub spec fn has_span_problem(line: Str, offset: Offset?, problem: DateProblem) -
   if offset is not none and find_day(line) is some(day) {
     problem is :no_such_date and not day.midnight.is_valid()
   } else {
-    has_problem(line, problem)
+    read_line(line) fails found and found == problem and has_problem(line, problem)
   }
 }
 
 // Reads an entry's date line, which may be a day alone if the project's offset is stated.
 pub fn read_span(line: Str, offset: Offset?) -> Span fails DateProblem {
+  claim if offset is some(stated) and find_day(line) is some(day) {
+    succeeds == day.midnight.is_valid()
+      and if succeeds {
+        result.first == day.midnight.instant() - 60 * stated.minutes_east
+          and result.last + 1 - result.first == 24 * 60 * 60
+      }
+  } else if read_line(line) returns seconds {
+    succeeds and result.first == seconds and result.last == seconds
+  } else {
+    read_line(line) fails problem and fails problem
+  }
+
+  claim if fails problem { has_span_problem(line, offset, problem) }
+
   if offset is some(stated) and find_day(line) is some(day) {
     first = day.midnight.read() - 60 * stated.minutes_east
     return Span { first, last: first + 86_399 }
@@ -95,11 +109,26 @@ pub fn read_span(line: Str, offset: Offset?) -> Span fails DateProblem {
 
 // Returns the line's day, if it has no time and no zone.
 pub fn find_day(line: Str) -> Day? {
+  spec all = line.bytes.word_list()
+  spec written = all[label_size(all)..]
+
+  claim if result is some(day) { begins_with_day(written, day) }
+  claim every day: Day {
+    if begins_with_day(written, day) and day.word_count == written.size { result == day }
+  }
+
+  // A line that has a time in one of the forms is never taken for a day, even if it lacks a zone.
+  claim every fields: Fields {
+    if has_fields(line, fields) { result is none }
+  }
+
   words = line.bytes.words().list()
   date = words[date_start(words)..]
   if find_fields(date) is not none { return none }
 
   day = try leading_day(date)
+  if day.word_count == date.size { return day }
+
   is_alone = if words is ["*", ..] {
     has_only_rpm_author_after(date, day.word_count)
   } else {
