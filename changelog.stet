@@ -132,6 +132,16 @@ pub spec fn is_top_future(dated: Dated, entries: [Entry], offset: Offset?, now: 
 
 // Returns each entry's earliest second, or fails if any is unreadable, misplaced or in the future.
 pub fn check_dates(entries: [Entry], now: Moment, offset: Offset?) -> List<Dated> fails Refusal {
+  claim succeeds == is_sound(entries, offset, now)
+  claim if succeeds {
+    read_dates(entries, offset) returns dates and result == dates
+  }
+
+  claim if read_dates(entries, offset) fails refusal { fails refusal }
+  claim if is_in_order(entries, offset, entries.size) and not is_sound(entries, offset, now) {
+    fails :in_future(dated) and is_top_future(dated, entries, offset, now)
+  }
+
   dates = read_dates(entries, offset)
 
   // An entry may be in the future even if a day alone that's above it isn't.

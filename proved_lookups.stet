@@ -5,7 +5,7 @@
 must be proved
 
 import ./proved { resolve_answers }
-import ./sourcedate { Entry, FileTime, Offset, Refusal, Resolution, resolve }
+import ./sourcedate { Entry, FileTime, Format, Offset, Refusal, Resolution, resolve, resolve_text }
 
 pub data LookupFailure { code: Int }
 
@@ -70,4 +70,27 @@ pub fn resolve_sources(version: Str, now: Moment, offset: Offset?) -> Resolution
     () => Sources.files(),
     offset,
   )
+}
+
+pub fn resolve_text_sources(
+  version: Str,
+  now: Moment,
+  text: Str,
+  format: Format,
+  offset: Offset?,
+) -> Resolution {
+  // Each lookup is asked at most once, and the files only if the text is blank and there's no tag.
+  claim Sources.tag_date.calls.size <= 1
+  claim Sources.files.calls.size <= 1
+  claim before Sources.files() { Sources.tag_date returned none and text.is_blank() }
+
+  claim every Sources.tag_date() failed failure {
+    fails LookupFailure { code } and code == failure.code
+  }
+
+  claim every Sources.files() failed failure {
+    fails LookupFailure { code } and code == failure.code
+  }
+
+  resolve_text(version, now, text, format, () => Sources.tag_date(), () => Sources.files(), offset)
 }

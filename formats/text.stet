@@ -10,6 +10,9 @@ pub type Format = debian | rpm | markdown
 
 // Returns the entries from the top. An entry that lacks a version or a date has an empty one.
 pub fn read_entries(text: Str, format: Format) -> List<Entry> fails TextRefusal {
+  // Only blank text has no entries, and so leaves the timestamp to the files.
+  claim if succeeds and result.is_empty() { text.is_blank() }
+
   lines = text.lines()
   entries = match format {
     :debian => debian_entries(lines)

@@ -1,0 +1,140 @@
+// The rules of NOTES.md, proved of `resolve_text`. The package's users can't import this file.
+
+must be proved
+
+import ./changelog { check_dates }
+import ./dates/lines { find_day }
+import ./formats/text { read_entries }
+import ./proved { copies_agree, offsets_agree, resolve_answers }
+import ./sourcedate {
+  Entry, FileTime, Format, Offset, Refusal, Resolution, TextRefusal, resolve_text,
+}
+
+// Whether the version isn't found, and an entry that has none may be its.
+spec fn may_be_unversioned(entries: [Entry], version: Str) -> Bool {
+  (any entry in entries { entry.version.is_empty() })
+    and every entry in entries { entry.version.is_empty() or entry.version != version }
+}
+
+pub fn resolve_text_answers(
+  version: Str,
+  now: Moment,
+  changelog: Str,
+  format: Format,
+  offset: Offset?,
+  tag: Text?,
+  files: [FileTime],
+) -> Resolution {
+  claim if read_entries(changelog, format) fails expected {
+    fails TextRefusal(refusal) and refusal == expected
+  }
+
+  // No other source stands in for an entry that may be the release's.
+  claim if read_entries(changelog, format) returns entries
+      and may_be_unversioned(entries, version) {
+    if check_dates(entries, now, offset) fails expected {
+      fails Refusal(refusal) and refusal == expected
+    } else {
+      fails TextRefusal.no_version(index)
+        and index < entries.size
+        and entries[index].version.is_empty()
+        and every above in 0..index { not entries[above].version.is_empty() }
+    }
+  }
+
+  // Otherwise the outcome is that of its entries, so all the rules in proved.stet hold here too.
+  claim if read_entries(changelog, format) returns entries
+      and not may_be_unversioned(entries, version)
+      and resolve_answers(version, now, entries, offset, tag, files) returns expected {
+    succeeds and result == expected
+  }
+
+  claim if read_entries(changelog, format) returns entries
+      and not may_be_unversioned(entries, version)
+      and resolve_answers(version, now, entries, offset, tag, files) fails expected {
+    fails Refusal(refusal) and refusal == expected
+  }
+
+  resolve_text(version, now, changelog, format, () => tag, () => copy files, offset)
+}
+
+// If the text isn't blank, two copies of the sources get the same timestamp and record, or else the
+// same refusal.
+pub proof fn text_copies_agree(
+  version: Str,
+  now: Moment,
+  changelog: Str,
+  format: Format,
+  offset: Offset?,
+  tag: Text?,
+  files: [FileTime],
+  other_files: [FileTime],
+) {
+  require not changelog.is_blank()
+
+  claim if resolve_text_answers(version, now, changelog, format, offset, tag, files) returns first {
+    resolve_text_answers(version, now, changelog, format, offset, tag, other_files) returns second
+      and second == first
+  }
+
+  claim if resolve_text_answers(version, now, changelog, format, offset, tag, files) fails Refusal(
+    first
+  ) {
+    resolve_text_answers(version, now, changelog, format, offset, tag, other_files) fails Refusal(
+      second
+    ) and second == first
+  }
+
+  claim if resolve_text_answers(
+    version, now, changelog, format, offset, tag, files,
+  ) fails TextRefusal(first) {
+    resolve_text_answers(
+      version, now, changelog, format, offset, tag, other_files,
+    ) fails TextRefusal(second) and second == first
+  }
+
+  if read_entries(changelog, format) returns entries {
+    copies_agree(version, now, entries, offset, tag, files, other_files)
+  }
+}
+
+// If no entry in the text is a day alone, the offset changes nothing.
+pub proof fn text_offsets_agree(
+  version: Str,
+  now: Moment,
+  changelog: Str,
+  format: Format,
+  offset: Offset?,
+  other_offset: Offset?,
+  tag: Text?,
+  files: [FileTime],
+) {
+  require if read_entries(changelog, format) returns entries {
+    every entry in entries { find_day(entry.date_line) is none }
+  }
+
+  claim if resolve_text_answers(version, now, changelog, format, offset, tag, files) returns first {
+    resolve_text_answers(version, now, changelog, format, other_offset, tag, files) returns second
+      and second == first
+  }
+
+  claim if resolve_text_answers(version, now, changelog, format, offset, tag, files) fails Refusal(
+    first
+  ) {
+    resolve_text_answers(version, now, changelog, format, other_offset, tag, files) fails Refusal(
+      second
+    ) and second == first
+  }
+
+  claim if resolve_text_answers(
+    version, now, changelog, format, offset, tag, files,
+  ) fails TextRefusal(first) {
+    resolve_text_answers(
+      version, now, changelog, format, other_offset, tag, files,
+    ) fails TextRefusal(second) and second == first
+  }
+
+  if read_entries(changelog, format) returns entries {
+    offsets_agree(version, now, entries, offset, other_offset, tag, files)
+  }
+}
