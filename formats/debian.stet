@@ -2,11 +2,64 @@
 
 import ../changelog { Entry }
 
+spec fn is_heading(line: Str) -> Bool { heading_version(line) is not none }
+
+spec fn is_trailer(line: Str) -> Bool { line.starts_with(" -- ") }
+
+// Whether the last heading or trailer above the line at `at` is a heading.
+spec fn is_open(lines: [Str], at: Int) -> Bool {
+  0 < at <= lines.size
+    and (is_heading(lines[at - 1]) or (not is_trailer(lines[at - 1]) and is_open(lines, at - 1)))
+}
+
+// How many entries begin above the line at `at`.
+spec fn count_above(lines: [Str], at: Int) -> Int {
+  claim result >= if is_open(lines, at) { 1 } else { 0 }
+
+  if not (0 < at <= lines.size) { return 0 }
+  begins = is_heading(lines[at - 1]) or (is_trailer(lines[at - 1]) and not is_open(lines, at - 1))
+  count_above(lines, at - 1) + if begins { 1 } else { 0 }
+}
+
+// Whether the entries hold what the line at `at` says. A trailer dates the heading above it only if
+// no other heading or trailer comes between them.
+spec fn holds_line(entries: [Entry], lines: [Str], at: Int) -> Bool {
+  count = count_above(lines, at)
+  if heading_version(lines[at]) is some(version) {
+    count < entries.size
+      and entries[count].version == version
+      and (not is_open(lines, at) or entries[count - 1].date_line.is_empty())
+  } else if not is_trailer(lines[at]) {
+    true
+  } else if is_open(lines, at) {
+    count <= entries.size and entries[count - 1].date_line == lines[at]
+  } else {
+    count < entries.size
+      and entries[count].version.is_empty()
+      and entries[count].date_line == lines[at]
+  }
+}
+
+// Whether these are the entries of the first `count` lines, and no others.
+spec fn are_entries_of(entries: [Entry], lines: [Str], count: Int) -> Bool {
+  0 <= count <= lines.size
+    and entries.size == count_above(lines, count)
+    and (every at in 0..count { holds_line(entries, lines, at) })
+    and is_open(lines, count) == (entries.last() is some(last) and last.date_line.is_empty())
+}
+
 // An entry runs from a heading, "name (version) suite; urgency=low", to a " -- " trailer. One that
 // lacks either is kept, so that its date is still checked or its lack of one is reported.
 pub fn debian_entries(lines: [Str]) -> List<Entry> {
+  claim are_entries_of(result, lines, lines.size)
+
   var entries = List<Entry>()
-  for line in lines {
+  for index, line in lines {
+    invariant are_entries_of(entries, lines, index)
+    invariant every at in 0..index {
+      if is_heading(lines[at]) and is_open(lines, at) { count_above(lines, at) < entries.size }
+    }
+
     if heading_version(line) is some(version) {
       entries.push(Entry { version, date_line: "" })
     } else if line.starts_with(" -- ") {

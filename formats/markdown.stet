@@ -12,9 +12,38 @@ const margin = ascii_set(" -+*.)0123456789")
 // The backticks that open a block of code, by where they start and how many there are.
 data Fence { column: Size, size: Size, starts_item: Bool }
 
+// The fence that's still open above the line at `at`.
+spec fn fence_above(lines: [Str], at: Int) -> Fence? {
+  if not (0 < at <= lines.size) { return none }
+  fence = fence_above(lines, at - 1) else return opening_fence(lines[at - 1])
+  if fence.is_closed_by(lines[at - 1]) { none } else { fence }
+}
+
+// The lines above the one at `at` that aren't between fences.
+spec fn unfenced(lines: [Str], at: Int) -> [Str] {
+  if not (0 < at <= lines.size) { return [] }
+  unfenced(lines, at - 1) + if fence_above(lines, at - 1) is none { [lines[at - 1]] } else { [] }
+}
+
 pub fn markdown_entries(lines: [Str]) -> List<Entry> fails TextRefusal {
+  // Each heading outside the fences gives its entry, which is read from that line alone.
+  claim if succeeds {
+    result == unfenced(lines, lines.size).filter_map(markdown_entry)
+  }
+
+  claim succeeds
+    == (fence_above(lines, lines.size) is none and every at, line in lines {
+      not (fence_above(lines, at) is some(fence) and fence.is_cut_off_by(line))
+    })
+
   var entries = List<Entry>(), open: Fence? = none, opened_at: Size = 0
   for index, line in lines {
+    invariant open == fence_above(lines, index)
+    invariant entries == unfenced(lines, index).filter_map(markdown_entry)
+    invariant every at in 0..index {
+      not (fence_above(lines, at) is some(fence) and fence.is_cut_off_by(lines[at]))
+    }
+
     if open is some(fence) {
       if fence.is_cut_off_by(line) { break }
       if fence.is_closed_by(line) { open = none }

@@ -12,6 +12,14 @@ pub type Format = debian | rpm | markdown
 pub fn read_entries(text: Str, format: Format) -> List<Entry> fails TextRefusal {
   // Only blank text has no entries, and so leaves the timestamp to the files.
   claim if succeeds and result.is_empty() { text.is_blank() }
+  claim if fails :no_entries { not text.is_blank() }
+  claim if succeeds {
+    match format {
+      :debian => result == debian_entries(text.lines())
+      :rpm => result == rpm_entries(text.lines())
+      :markdown => markdown_entries(text.lines()) returns entries and result == entries
+    }
+  }
 
   lines = text.lines()
   entries = match format {
