@@ -25,6 +25,21 @@ spec fn unfenced(lines: [Str], at: Int) -> [Str] {
   unfenced(lines, at - 1) + if fence_above(lines, at - 1) is none { [lines[at - 1]] } else { [] }
 }
 
+// Whether the line at `opened` opens a fence that lasts to the end, or to the end of its list item.
+spec fn is_left_open(lines: [Str], opened: Int) -> Bool {
+  any end in 0..=lines.size {
+    lasts(lines, opened, end)
+      and (end == lines.size
+        or (fence_above(lines, end) is some(fence) and fence.is_cut_off_by(lines[end])))
+  }
+}
+
+spec fn lasts(lines: [Str], opened: Int, end: Int) -> Bool {
+  0 <= opened < end
+    and fence_above(lines, opened) is none
+    and every at in opened + 1..=end { fence_above(lines, at) is not none }
+}
+
 pub fn markdown_entries(lines: [Str]) -> List<Entry> fails TextRefusal {
   // Each heading outside the fences gives its entry, which is read from that line alone.
   claim if succeeds {
@@ -36,9 +51,15 @@ pub fn markdown_entries(lines: [Str]) -> List<Entry> fails TextRefusal {
       not (fence_above(lines, at) is some(fence) and fence.is_cut_off_by(line))
     })
 
+  // The refusal names the line that opens the fence, which no later line closes in time.
+  claim if fails {
+    fails :unclosed_fence(opened) and is_left_open(lines, opened)
+  }
+
   var entries = List<Entry>(), open: Fence? = none, opened_at: Size = 0
   for index, line in lines {
     invariant open == fence_above(lines, index)
+    invariant open is none or lasts(lines, opened_at, index)
     invariant entries == unfenced(lines, index).filter_map(markdown_entry)
     invariant every at in 0..index {
       not (fence_above(lines, at) is some(fence) and fence.is_cut_off_by(lines[at]))
