@@ -6,7 +6,8 @@ mkdir -p tmp/readonly
 trap 'rm -r tmp/readonly' EXIT
 program=tmp/readonly/main.stet
 
-# Checks a program whose three lookups each begin with the given statement.
+# Checks a program whose lookups each begin with the given statement. The first three are those of
+# resolve, and any others are those of resolve_text.
 check() {
   cat > "$program" <<END
 import io
@@ -19,6 +20,15 @@ fn main() {
     entries: () => { $1; [] },
     tag_date: () => { $2; none },
     files: () => { $3; [] },
+  )
+
+  _ = sourcedate.resolve_text(
+    "1.0",
+    Clock.now(),
+    "",
+    :debian,
+    tag_date: () => { ${4:-$reads}; none },
+    files: () => { ${5:-$reads}; [] },
   )
 }
 END
@@ -41,3 +51,5 @@ check "$reads" "$reads" "$reads" || { cat tmp/readonly/report; exit 1; }
 expect_refused "$writes" "$reads" "$reads"
 expect_refused "$reads" "$writes" "$reads"
 expect_refused "$reads" "$reads" "$writes"
+expect_refused "$reads" "$reads" "$reads" "$writes" "$reads"
+expect_refused "$reads" "$reads" "$reads" "$reads" "$writes"
