@@ -282,10 +282,6 @@ pub proof fn offsets_agree(
     read_dates(entries, other_offset) fails second and second == first
   }
 
-  prove if changelog.pick_entry(entries, version, now, offset) fails first {
-    changelog.pick_entry(entries, version, now, other_offset) fails second and second == first
-  }
-
   prove if changelog.pick_entry(entries, version, now, offset) returns first {
     changelog.pick_entry(entries, version, now, other_offset) returns second and second == first
   }

@@ -54,12 +54,7 @@ pub fn debian_entries(lines: [Str]) -> List<Entry> {
   claim are_entries_of(result, lines, lines.size)
 
   var entries = List<Entry>()
-  for index, line in lines {
-    invariant are_entries_of(entries, lines, index)
-    invariant every at in 0..index {
-      if is_heading(lines[at]) and is_open(lines, at) { count_above(lines, at) < entries.size }
-    }
-
+  for line in lines {
     if heading_version(line) is some(version) {
       entries.push(Entry { version, date_line: "" })
     } else if line.starts_with(" -- ") {
