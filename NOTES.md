@@ -1,7 +1,7 @@
 # Notes
 
 ## Open questions
-None.
+- **May a damaged Debian heading be read more strictly than the demo did?** The demo skipped it, so an entry with no trailer above it got the wrong date, and one that also lacked its own trailer was lost. That breaks rule 11, so a line with no indent and no `#` that has a digit and then `urgency=` now starts an entry with no version. A heading that's indented, or that has lost its `urgency=` too, is still skipped as the entry's text. The alternative is to refuse every line with no indent that isn't a heading, which would also refuse the old notes at the end of many real changelogs.
 
 ## Rules that must always hold
 1. My timestamp is never later than the current time that I supplied.
@@ -20,9 +20,12 @@ None.
 ## Other rules
 - An entry that's dated after its tag is refused, even by a second. A tag may be any amount later than its entry.
 - One unreadable, future or misplaced date, anywhere in the changelog, blocks every version.
-- A day alone is in the future, later than its tag or before 1970 if its first second is. That second is its timestamp, and the one that a refusal gives.
-- Text that isn't blank but has no entry is refused, even with a tag. So is a Markdown fence that's never closed.
-- If the version isn't found in a text, and an entry there has no version, the release is refused even with a tag. An entry that the caller makes may have an empty version, which is matched like any other.
+- An entry that the caller makes may have an empty version, which is matched like any other. An entry with no version in a text never matches.
+- In a date line, a day alone may be followed by an author who has an address. After RPM's `*` the author needs none, but the line is refused if it has a time, if the author starts with a digit or a zone, or if a zone follows a number.
+- The last word of an RPM line isn't its version if it's part of the date, as the year is when there's no author.
+- `%changelog` only counts on a line of its own, in lower case and with no indent. If there are several, the first counts.
+- A Markdown link may be `(address)` or `[reference]`, directly after the version's bracket. A version whose bracket isn't closed counts as no version.
+- Fences follow CommonMark. One may be indented by up to three columns, have more than three backticks, and name a language. It's closed by a line of at least as many backticks and nothing else. One that starts a list's item has to be closed before the next line with no indent.
 - Fractions of a second are dropped before times are compared.
 - `23:59:60` and `24:00:00` are refused, as no such time.
 - Entries with the same date are in order.

@@ -2,6 +2,44 @@
 
 A Stet package that derives a release's fixed build timestamp, for `SOURCE_DATE_EPOCH`, from its changelog, its tag and its files' times. It reads no file and no clock itself. Add it to a program with `stet add PATH/TO/THIS/FOLDER acme/sourcedate`, under any scope you like.
 
+With this CHANGELOG.md:
+
+```markdown
+# Changelog
+
+## [Unreleased]
+
+## [1.2.0] - 2027-01-05
+- Fix a crash.
+
+## [1.1.0] - 2026-11-02
+- Add a manual.
+```
+
+```stet
+import io
+import acme/sourcedate { Offset }
+
+fn main() {
+  resolution = sourcedate.resolve_text(
+    "1.2.0",
+    Clock.now(),
+    io.read_text("CHANGELOG.md"),
+    :markdown,
+    tag_date: () => "2027-01-05 10:00:00 +0100",
+    files: () => [],
+    offset: Offset { minutes_east: 60 },
+  )
+
+  // 1799103600, from changelog entry 1 (1.2.0), a day alone at +01:00; the tag at 1799139600
+  // agrees; file times weren't needed
+  Log.line("{resolution}")
+  Console.print("SOURCE_DATE_EPOCH={resolution.seconds}")
+}
+```
+
+If you make the entries yourself, call `resolve`, which takes the same optional `offset`:
+
 ```stet
 import acme/sourcedate { Entry }
 
@@ -26,11 +64,31 @@ Each is a `readonly fn`, so it may read files but can't change them. Nor can it 
 
 | Lookup | What it returns |
 |-|-|
-| `entries` | An `Entry { version, date_line }` for each changelog entry, newest first. Leave out an "Unreleased" section. Versions are matched exactly, so `v1.1` isn't `1.1`. |
+| `entries` | Only for `resolve`. An `Entry { version, date_line }` for each changelog entry, newest first. Leave out an "Unreleased" section. Versions are matched exactly, so `v1.1` isn't `1.1`. |
 | `tag_date` | The date of the release's tag as text, or `none` if there's no tag. |
 | `files` | A `FileTime { path, modified }` for each tracked file, of which the newest decides. It's only asked if there are no entries and no tag. File times differ between checkouts, so return `[]` to rule them out. |
 
-The result has the `seconds`, the entry, tag or file that it was `decided_by`, and a `set_aside` list that says what became of the other two sources. It prints as one line, for a build's log. Give it to `Log.line`, which escapes any line break in a version or a path.
+The result has the `seconds`, the entry, tag or file that it was `decided_by`, and a `set_aside` list that says what became of the other two sources. If a day alone decided, `day_alone_at` is the offset, and otherwise it's `none`. It prints as one line, for a build's log. Give it to `Log.line`, which escapes any line break in a version or a path.
+
+## A changelog's text
+`resolve_text` takes the entries in the text's order. Lines may end in CRLF, and a leading byte order mark is ignored. Only these shapes of heading are read:
+
+| Format | An entry |
+|-|-|
+| `:debian` | Runs from a heading, `name (VERSION) suite; urgency=low`, to a trailer, ` -- Name <address>  DATE`. |
+| `:rpm` | Is a line that starts with `*`, after the `%changelog` line if there is one. It has a day or a Unix date, an author with or without an address, and perhaps a dash. Its last word is its version, if that starts with a digit. |
+| `:markdown` | Is a line `## VERSION - DATE` or `## VERSION (DATE)`, perhaps ending in `[YANKED]`. The version may be in square brackets, which a link may follow. |
+
+In Markdown, a heading is left out if its first word, without its link, has no digit, or if its date is `Unreleased` in any case. So `## Version 1.2 - 2027-01-05` is left out. So is what's between fences of three backticks, but `~~~` isn't a fence. Any other `## ` heading is an entry with no date.
+
+An entry with no date is kept, and so is refused as unreadable. One with no version is kept too, and its date is checked. File times only decide if the text is blank.
+
+## Days alone
+State your project's offset, from -23:59 to +23:59, as `Offset { minutes_east: -510 }` or by `Offset.parse("-08:30")`, which returns `none` for anything that isn't such an offset. An entry's `2027-01-05`, `Tue Jan 05 2027` or `5 January 2027` then stands for that whole day at that offset. With no offset, it's refused.
+- If it decides, the timestamp is the day's first second. That second also says whether it's in the future, later than its tag or before 1970, and is the one that a refusal gives.
+- Order is only contradicted where it can't be true: an entry's earliest possible second is later than the latest possible second of an entry above it.
+- It's one fixed offset, with no summer time.
+- It's used for nothing else. A time with no zone, an ambiguous abbreviation and a tag that's a day alone are still refused.
 
 ## Refusals
 `resolve` fails with a `Refusal`, which prints as a message. It checks the changelog from the top, then whether it's in the future, then the version's entry, and then the tag. A date before 1970 is reported last.
@@ -38,13 +96,21 @@ The result has the `seconds`, the entry, tag or file that it was `decided_by`, a
 | Case | When |
 |-|-|
 | `:unreadable(origin, problem)` | An entry's or the tag's date has a `:missing_zone`, an `:ambiguous_zone` or an `:unknown_zone`, or is in an `:unknown_form`, or there's `:no_such_date`. |
-| `:out_of_order(above, below)` | An entry is dated later than the one above it. |
-| `:in_future(dated)` | Any entry, the tag, or the file that would decide is later than the current time. |
+| `:out_of_order(above, below)` | An entry is dated later than one above it. `below` is the first such entry, and `above` is the nearest that it contradicts. |
+| `:in_future(dated)` | Any entry, the tag, or the file that would decide is later than the current time. Of several entries, the top one is named. |
 | `:repeated_version(first, second)` | The version has more than one entry. |
 | `:later_than_tag(entry, tag)` | The version's entry is dated after its tag. |
 | `:unlisted_version(version, top)` | The changelog has entries, but none for the version, and there's no tag. `top` is its top entry. |
 | `:no_source` | There are no entries, no tag and no files. |
 | `:before_1970(dated)` | The entry, tag or file that would decide is before 1970-01-01T00:00:00Z. Zero is a good timestamp, and a date that doesn't decide may be earlier. |
+
+`resolve_text` may also fail with a `TextRefusal`, even if there's a tag. The first two come before every `Refusal`, and the last takes the place of the check of the version's entry. Indexes count from 0.
+
+| Case | When |
+|-|-|
+| `:unclosed_fence(index)` | The Markdown fence on that line is never closed. |
+| `:no_entries` | The text isn't blank but has no entry, so it's probably in another format. |
+| `:no_version(index)` | The version isn't found, and that entry is the first with no version, so it may be the release's. |
 
 ## Date lines
 | Form | Examples |
@@ -56,45 +122,59 @@ The result has the `seconds`, the entry, tag or file that it was `decided_by`, a
 
 A date may come after Debian's ` -- Name <address>`, RPM's `*`, git's `Date:` or a Markdown heading's `## [1.2.0] -`. Seconds are optional, and may have a fraction after a point or a comma. There's no 12-hour clock.
 
-A zone is an offset (`+01`, `+0100`, `+01:00`) or an abbreviation with one meaning, such as `Z`, `UTC`, `GMT`, `CET` or `JST`. `EST`, `CST`, `PST`, `IST` and `BST` each have several, and dates/zones.stet has both lists. `HST`, `NZST`, `WEST` and `WET` once had other offsets, so they're ambiguous in a date before 1970. A day alone, such as `2027-01-07`, has no zone and is refused.
+A zone is an offset (`+01`, `+0100`, `+01:00`) or an abbreviation with one meaning, such as `Z`, `UTC`, `GMT`, `CET` or `JST`. `EST`, `CST`, `PST`, `IST` and `BST` each have several, and dates/zones.stet has both lists. `HST`, `NZST`, `WEST` and `WET` once had other offsets, so they're ambiguous in a date before 1970. A day alone, such as `2027-01-07`, has no zone, and is refused unless it's an entry's and you state an offset.
+
+What follows a Unix date's year is skipped as its author, unless the first word is plainly a zone, `AM`, `PM` or `DST`. A second zone in other punctuation, such as `<+0100>`, `[ +0100 ]` or `EST.`, and `(PM)` are skipped too, so the line is read by its first zone.
 
 ## Demo
-demo/main.stet has lookups that read a Debian changelog and real files' times.
+demo/main.stet reads a changelog through the package, and real files' times. Its `--format` is `debian` unless you give `rpm` or `markdown`.
 
     stet build demo/main.stet -o tmp/demo
     tmp/demo 1.1-1 demo/changelog --tag-date 2026-11-02T10:00:00+01:00
+    tmp/demo 1.2.0 demo/CHANGELOG.md --format markdown --offset +01:00
 
 ## What's proved
-For any answers that the lookups give, and with dates cut to whole seconds (proved.stet, and the claims beside the code):
+For any answers that the lookups give and any offset, and with dates cut to whole seconds (proved.stet, and the claims beside the code):
 - The timestamp is never negative, and never later than the current time or the tag. Two builders whose clocks differ never get different timestamps or records.
 - If the changelog has any entries, the files' times never change the timestamp, the record or the refusal.
 - An entry or a tag in the future gives no timestamp, and nor does a file in the future when files are asked for.
 - If the changelog's dates contradict its order there's no timestamp, and the first contradiction is reported, unless an unreadable date comes before it.
-- A date line is accepted exactly when it's in one of the forms, with a real day, time and zone. It then has one reading, and gives that instant. A date and time in one of the forms that has no zone, or one of the 22 ambiguous abbreviations, is refused for that reason. A line is only told that its zone is unknown or ambiguous, or that there's no such date, if its day and time are spelled as a form has them. No abbreviation is accepted but the 28 that are listed, and the months' names are those in Stet's std.
+- Apart from a day alone, a date line is accepted exactly when it's in one of the forms, with a real day, time and zone. It then has one reading, and gives that instant. A date and time in one of the forms that has no zone, or one of the 22 ambiguous abbreviations, is refused for that reason. A line is only told that its zone is unknown or ambiguous, or that there's no such date, if its day and time are spelled as a form has them. No abbreviation is accepted but the 28 that are listed, and the months' names are those in Stet's std.
+- If no entry is a day alone, the offset never changes the timestamp, the record or the refusal. A line with a time in one of the forms is never taken for a day alone.
+- With an offset, an entry that's just a day in the calendar, in one of the three spellings, stands for the 24 hours from its midnight at that offset. The record gives the offset exactly when a day alone decided. Telling whether words after a day are its author is only tested.
 - The timestamp is the date of the source that the record names, a source only decides if those before it have no date, and the record of the others is true.
-- A release is only refused if one of the cases in the table of refusals applies. The `Refusal` gives a true reason, and names the right sources and dates. Of several faults, it's the first in the order that's given above that table.
+- `resolve` only refuses a release if one of the cases in the table of `Refusal`s applies. The `Refusal` gives a true reason, and names the right sources and dates. Of several faults, it's the first in the order that's given above that table.
 - The package's own code never panics, and always ends.
 
+For any text (proved_text.stet, and the claims in formats/):
+- If it isn't blank, the files' times never change the timestamp, the record or the refusal.
+- Each line that's recognized as a heading, after any `%changelog` in RPM and outside the fences in Markdown, gives one entry, in the text's order. An RPM or Markdown entry is read from its own line alone. A Debian entry's date is the trailer that comes next, and only if no heading comes first. Any other trailer is an entry with no version. Recognizing a heading or a fence, and finding the version and the date in a heading, are only tested.
+- If the version isn't found and an entry has none, there's no timestamp, and the first such entry is named unless the entries' dates have a fault.
+- Otherwise a text that can be read gives just what `resolve` gives for its entries.
+
 For lookups that ask the outside world, and so may fail or answer differently each time (proved_lookups.stet):
-- Each is asked at most once, and the files only if there are no entries and no tag.
+- Each is asked at most once, and the files only if there are no entries and no tag. For `resolve_text`, the text has to be blank.
 - A lookup's failure reaches the caller.
-- Otherwise the result or the refusal depends only on the version, the current time and the answers, and all the rules above hold of it.
+- Otherwise the result or the refusal of `resolve` depends only on the version, the current time, the offset and the answers, and all the rules above hold of it.
 
 The compiler checks that the lookups can't write, and that the package uses no port.
 
 ### Where the proofs stop
-- **At your lookups.** Stet proves a function that takes closures only for those that it's passed, which is why `stet prove` says that the claims in `resolve` hold "only for the closures and arguments that this program passes". The two files above pass lookups that stand for any answer, and one type of failure, with any version and time. Your own closures and failure types aren't part of that proof. To have it checked on them, put a claim on your function that calls `resolve`. Nothing says that a lookup's answers are true to your files, or that it returns without a panic.
+- **At your lookups.** Stet proves a function that takes closures only for those that it's passed, which is why `stet prove` says that the claims in `resolve` and `resolve_text` hold "only for the closures and arguments that this program passes". The three files above pass lookups that stand for any answer, and one type of failure, with any version and time. Your own closures and failure types aren't part of that proof. To have it checked on them, put a claim on your function that calls `resolve`. Nothing says that a lookup's answers are true to your files, or that it returns without a panic.
 - **At the tables.** The proofs take each abbreviation's offset, which of them had another before 1970, the weekdays' names and which words can't begin an author as given. Whether an abbreviation has a meaning that the tz database, git and PostgreSQL all lack is a judgment, which nothing checks.
 - **At a line that's in none of the forms.** It's proved to be refused, as `:unknown_form` or `:missing_zone`, but not which.
-- **At the values.** No proof covers the text that a `Resolution` or a `Refusal` prints.
+- **At the values.** No proof covers the text that a `Resolution` or a refusal prints.
 
 ## What's only tested
 - The abbreviations' offsets. `Z`, `z` and `UT` are UTC, and each of the others has to be in the tz database, with no other offset from 1970 on. None may have another in git or PostgreSQL (dates/other_meanings.txt).
 - Which abbreviations had another offset before 1970, against the tz database.
 - The weekdays' names.
 - Telling an author after a Unix date from a second zone, or a word such as `PM`.
-- That a day alone is reported as `:missing_zone`, and any other line in none of the forms as `:unknown_form`. An abbreviation that isn't listed can't be told from an author's name there, or after a Unix date.
+- Telling an author after a day from a time or a zone.
+- The shapes of headings and fences, line endings and the byte order mark. tests/round_trip.tests writes changelogs in each format, with and without flaws, and reads them back.
+- That blank text is never refused for its format, and reading and printing an `Offset`.
+- That with no offset a day alone is reported as `:missing_zone`, and any other line in none of the forms as `:unknown_form`. An abbreviation that isn't listed can't be told from an author's name there, or after a Unix date.
 - The wording of every message (tests/messages.tests).
-- Which file is named if several are the newest, and which two entries if a version has more than two.
+- Which file is named if several are the newest.
 - That each lookup is still declared `readonly`, so that one which writes a file doesn't compile (test/readonly.sh).
 - The demo.
