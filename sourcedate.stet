@@ -16,12 +16,11 @@ import ./formats/text as texts { find_unversioned, read_entries }
 import ./refusal
 import ./resolution
 
-pub type OffsetMinutes = offsets.OffsetMinutes
-
 pub type Entry = changelog.Entry
 pub type FileTime = file_times.FileTime
 pub type Format = texts.Format
 pub type Offset = offsets.Offset
+pub type OffsetMinutes = offsets.OffsetMinutes
 pub type Resolution = resolution.Resolution
 pub type SetAside = resolution.SetAside
 pub type Origin = refusal.Origin
