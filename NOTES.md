@@ -1,26 +1,31 @@
 # Notes
 
 ## Open questions
-- **May a damaged Debian heading be read more strictly than the demo did?** The demo skipped it, so an entry with no trailer above it got the wrong date, and one that also lacked its own trailer was lost. That breaks rule 11, so a line with no indent and no `#` that has a digit and then `urgency=` now starts an entry with no version. A heading that's indented, or that has lost its `urgency=` too, is still skipped as the entry's text. The alternative is to refuse every line with no indent that isn't a heading, which would also refuse the old notes at the end of many real changelogs.
+- **Should a future date in old history still block a release?** It does, since rule 2 has no exception, and the ticket excuses only three other faults. So an old entry whose year was mistyped as 2062 blocks every version, even when it's left out. The alternative is to make that a fourth exception, which would also need a change to SPEC.md.
 
 ## Rules that must always hold
 1. My timestamp is never later than the current time that I supplied.
-2. A date in the future is refused. It's never clamped, and never passed over for another source.
-3. A date means just what it says. If its zone is missing or has several meanings, it's refused. The one exception is an entry that's a day alone, which is that whole day at the offset that I state, if I state one.
-4. If my changelog's dates contradict its order, I get the first contradiction and no timestamp. They only contradict it where it can't be true.
+2. A date in the future is refused. It's never clamped, and never passed over for another source. That holds in old history too.
+3. A date means just what it says. If its zone is missing or has several meanings, it's refused. The one exception is an entry that's a day alone, which is that whole day at the offset that I state, if I state one. An entry that's left out as old history doesn't block me if its date can't be read.
+4. If my changelog's dates contradict its order, I get the first contradiction and no timestamp. They only contradict it where it can't be true. Entries that are left out as old history don't count, but if those that remain contradict their order, I get no timestamp.
 5. My timestamp is the date of the source that the record names, and an entry that decides is my version's and isn't later than its tag.
 6. The same answers from the lookup give me the same result, and the lookup can't change my sources.
 7. A refusal gives a true reason, and names the right sources and dates. So does the message in my log.
-8. If my changelog has any entries, my files' times never change my answer.
+8. If my changelog has any entries, even if all are left out, my files' times never change my answer.
 9. My timestamp is never negative.
 10. If none of my entries is a day alone, the offset that I state never changes my answer.
-11. Reading my changelog never loses an entry, or gives one another's version or date.
+11. Reading my changelog never loses an entry, or gives one another's version or date. The limit is a Debian heading that's too damaged to recognize, which README.md describes.
 12. If my changelog's text isn't blank, my files' times never change my answer.
+13. If my release resolves with no old history named, it gets the same timestamp whichever version I name.
+14. Entries are only left out if I name a version that has an entry. Then its top entry and all below it are, unless the version that I'm building is among them. The record names the first, and if none is left out, my answer is the same as with no name.
 
 ## Other rules
 - An entry that's dated after its tag is refused, even by a second. A tag may be any amount later than its entry.
-- One unreadable, future or misplaced date, anywhere in the changelog, blocks every version.
-- An entry that the caller makes may have an empty version, which is matched like any other. An entry with no version in a text never matches.
+- One unreadable or misplaced date among the entries that remain blocks every version, and so does a future date anywhere in the changelog.
+- An entry with no version in a text doesn't block a release once it's left out, though it might have been that release's. The tag then decides.
+- If every entry is left out and there's no tag, the refusal still names the changelog's top entry.
+- A refusal doesn't say whether entries were left out.
+- An entry that the caller makes may have an empty version, which is matched like any other. An entry with no version in a text never matches, as the release's version or as the start of old history.
 - In a date line, a day alone may be followed by an author who has an address. After RPM's `*` the author needs none, but the line is refused if it has a time, if the author starts with a digit or a zone, or if a zone follows a number.
 - The last word of an RPM line isn't its version if it's part of the date, as the year is when there's no author.
 - `%changelog` only counts on a line of its own, in lower case and with no indent. If there are several, the first counts.
