@@ -116,10 +116,13 @@ pub fn read_dates(entries: [Entry], offset: Offset? = none) -> List<Dated> fails
   dates
 }
 
-// Whether every date is readable and in order, and none is in the future.
-pub spec fn is_sound(entries: [Entry], offset: Offset?, now: Moment) -> Bool {
-  is_in_order(entries, offset, entries.size)
-    and every entry in entries { entry.earliest(offset) <= now.seconds() }
+pub spec fn Entry.is_future(self, offset: Offset?, now: Moment) -> Bool {
+  @is_readable(offset) and @earliest(offset) > now.seconds()
+}
+
+// Whether the first `kept` dates are readable and in order, and no date at all is in the future.
+pub spec fn is_sound(entries: [Entry], kept: Int, offset: Offset?, now: Moment) -> Bool {
+  is_in_order(entries, offset, kept) and every entry in entries { not entry.is_future(offset, now) }
 }
 
 // Whether `dated` names the top one of the entries that are in the future.
@@ -127,25 +130,34 @@ pub spec fn is_top_future(dated: Dated, entries: [Entry], offset: Offset?, now: 
   dated.origin is :entry(index, _)
     and is_entry(dated, entries, offset, index)
     and dated.seconds > now.seconds()
-    and every i in 0..index { entries[i].earliest(offset) <= now.seconds() }
+    and every i in 0..index { not entries[i].is_future(offset, now) }
 }
 
-// Returns each entry's earliest second, or fails if any is unreadable, misplaced or in the future.
-pub fn check_dates(entries: [Entry], now: Moment, offset: Offset?) -> List<Dated> fails Refusal {
-  claim succeeds == is_sound(entries, offset, now)
+// Returns the earliest second of each of the first `kept` entries, or fails if any is unreadable,
+// misplaced or in the future. The rest are old history, which only fails for being in the future.
+pub fn check_dates(entries: [Entry], kept: Size, now: Moment, offset: Offset?) -> List<Dated>
+    fails Refusal {
+  proved require kept <= entries.size
+
+  claim succeeds == is_sound(entries, kept, offset, now)
   claim if succeeds {
-    read_dates(entries, offset) returns dates and result == dates
+    read_dates(entries[..kept], offset) returns dates and result == dates
   }
 
-  claim if read_dates(entries, offset) fails refusal { fails refusal }
-  claim if is_in_order(entries, offset, entries.size) and not is_sound(entries, offset, now) {
+  claim if read_dates(entries[..kept], offset) fails refusal { fails refusal }
+  claim if is_in_order(entries, offset, kept) and not is_sound(entries, kept, offset, now) {
     fails :in_future(dated) and is_top_future(dated, entries, offset, now)
   }
 
-  dates = read_dates(entries, offset)
+  dates = read_dates(entries[..kept], offset)
 
   // An entry may be in the future even if a day alone that's above it isn't.
   for dated in dates { refuse_future(dated, now) }
+  for index in kept..entries.size {
+    span = read_span(entries[index].date_line, offset) catch _ { continue }
+    refuse_future(Dated { origin: :entry(index, entries[index].version), seconds: span.first }, now)
+  }
+
   dates
 }
 
@@ -171,34 +183,44 @@ pub spec fn are_both_for(version: Str, above: Origin, below: Origin, entries: [E
     }
 }
 
-// Checks the whole changelog, and returns the date of the version's entry if it has one.
-pub fn pick_entry(entries: [Entry], version: Str, now: Moment, offset: Offset? = none) -> Dated?
-    fails Refusal {
-  claim succeeds == (is_sound(entries, offset, now) and not is_repeated(entries, version))
+// Checks the changelog, and returns the date of the version's entry if it's among the first `kept`.
+pub fn pick_entry(
+  entries: [Entry],
+  kept: Size,
+  version: Str,
+  now: Moment,
+  offset: Offset? = none,
+) -> Dated? fails Refusal {
+  proved require kept <= entries.size
+
+  claim succeeds
+    == (is_sound(entries, kept, offset, now) and not is_repeated(entries[..kept], version))
+
   claim if succeeds {
-    (result is none) == (every entry in entries { entry.version != version })
+    (result is none) == (every entry in entries[..kept] { entry.version != version })
   }
 
   claim if succeeds {
-    every i, entry in entries {
+    every i, entry in entries[..kept] {
       if entry.version == version {
         result is some(picked) and is_entry(picked, entries, offset, i)
       }
     }
   }
 
-  claim if read_dates(entries, offset) fails refusal { fails refusal }
-  claim if is_in_order(entries, offset, entries.size) and not is_sound(entries, offset, now) {
+  claim if read_dates(entries[..kept], offset) fails refusal { fails refusal }
+  claim if is_in_order(entries, offset, kept) and not is_sound(entries, kept, offset, now) {
     fails :in_future(dated) and is_top_future(dated, entries, offset, now)
   }
 
-  claim if is_sound(entries, offset, now) and is_repeated(entries, version) {
-    fails :repeated_version(above, below) and are_both_for(version, above, below, entries)
+  claim if is_sound(entries, kept, offset, now) and is_repeated(entries[..kept], version) {
+    fails :repeated_version(above, below) and are_both_for(version, above, below, entries[..kept])
   }
 
-  dates = check_dates(entries, now, offset)
-  first = try entries.find_where(entry => entry.version == version)
-  if entries.find_last_where(entry => entry.version == version) is some(last) and last != first {
+  dates = check_dates(entries, kept, now, offset)
+  remaining = entries[..kept]
+  first = try remaining.find_where(entry => entry.version == version)
+  if remaining.find_last_where(entry => entry.version == version) is some(last) and last != first {
     fail Refusal.repeated_version(dates[first].origin, dates[last].origin)
   }
 

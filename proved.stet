@@ -43,7 +43,7 @@ spec fn has_good_dates(
   tag: Text?,
   files: [FileTime],
 ) -> Bool {
-  is_sound(entries, offset, now)
+  is_sound(entries, entries.size, offset, now)
     and not is_repeated(entries, version)
     and if tag is some(line) {
       is_good_tag(line, entries, offset, version, now)
@@ -146,7 +146,7 @@ pub fn resolve_answers(
 
   // Of the other faults, the first in this order is reported.
   claim if is_in_order(entries, offset, entries.size) {
-    if not is_sound(entries, offset, now) {
+    if not is_sound(entries, entries.size, offset, now) {
       fails :in_future(dated) and dated.origin is :entry(_, _)
     } else if is_repeated(entries, version) {
       fails :repeated_version(_, _)
@@ -282,7 +282,8 @@ pub proof fn offsets_agree(
     read_dates(entries, other_offset) fails second and second == first
   }
 
-  prove if changelog.pick_entry(entries, version, now, offset) returns first {
-    changelog.pick_entry(entries, version, now, other_offset) returns second and second == first
+  prove if changelog.pick_entry(entries, entries.size, version, now, offset) returns first {
+    changelog.pick_entry(entries, entries.size, version, now, other_offset) returns second
+      and second == first
   }
 }

@@ -32,7 +32,7 @@ pub fn resolve_text_answers(
   // No other source stands in for an entry that may be the release's.
   claim if read_entries(changelog, format) returns entries
       and may_be_unversioned(entries, version) {
-    if check_dates(entries, now, offset) fails expected {
+    if check_dates(entries, entries.size, now, offset) fails expected {
       fails Refusal(refusal) and refusal == expected
     } else {
       fails TextRefusal.no_version(index)

@@ -11,6 +11,8 @@ pub data Resolution {
   set_aside: List<SetAside>,
   // If the entry that decided is a day alone, `seconds` is that day's first at this offset.
   day_alone_at: Offset? = none,
+  // If old history was left out, this is its first entry.
+  old_history_from: Origin? = none,
 }
 
 pub type SetAside =
@@ -25,6 +27,7 @@ Resolution is Shown {
     var text = "{@seconds}, from {@decided_by}"
     if @day_alone_at is some(offset) { text.add(", a day alone at {offset}") }
     for source in @set_aside { text.add("; {source}") }
+    if @old_history_from is some(first) { text.add("; old history from {first} was left out") }
     text
   }
 }

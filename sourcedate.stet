@@ -13,6 +13,7 @@ import ./dates/offset as offsets
 import ./dates/problem
 import ./file_times { newest_file }
 import ./formats/text as texts { find_unversioned, read_entries }
+import ./old_history { count_remaining }
 import ./refusal
 import ./resolution
 
@@ -37,6 +38,8 @@ pub type DateProblem = problem.DateProblem
 // `tag_date` returns the date of the release's tag, or none if it has no tag.
 // `files` returns the times of the tracked files, and is only asked if they would decide.
 // `offset` is the project's. With it an entry may be a day alone, and it's used for nothing else.
+// `old_history_from` is the version at which old history begins. Its top entry and all below it are
+// left out, unless one of them is for `version`. They then only block a release with a future date.
 pub fn resolve<E>(
   version: Str,
   now: Moment,
@@ -44,11 +47,14 @@ pub fn resolve<E>(
   tag_date: readonly fn() -> Text? fails E,
   files: readonly fn() -> List<FileTime> fails E,
   offset: Offset? = none,
+  old_history_from: Str? = none,
 ) -> Resolution fails Refusal | E uses nothing {
   claim if succeeds { Moment.from_seconds(result.seconds) <= now }
   claim if succeeds { result.seconds >= 0 }
 
-  resolve_listed(version, now, entries(), tag_date, files, offset)
+  listed = entries()
+  kept = count_remaining(listed, version, old_history_from)
+  resolve_listed(version, now, listed, kept, tag_date, files, offset)
 }
 
 // Like `resolve`, for the entries in a changelog's text. The files are only asked for if the text
@@ -68,25 +74,29 @@ pub fn resolve_text<E>(
   listed = read_entries(text, format)
   if find_unversioned(listed, version) is some(index) {
     // A fault in the dates blocks every version, so it's reported first.
-    _ = check_dates(listed, now, offset)
+    _ = check_dates(listed, listed.size, now, offset)
     fail TextRefusal.no_version(index)
   }
 
-  resolve_listed(version, now, listed, tag_date, files, offset)
+  resolve_listed(version, now, listed, listed.size, tag_date, files, offset)
 }
 
+// The first `kept` entries remain, and the rest are left out as old history.
 fn resolve_listed<E>(
   version: Str,
   now: Moment,
   listed: [Entry],
+  kept: Size,
   tag_date: readonly fn() -> Text? fails E,
   files: readonly fn() -> List<FileTime> fails E,
   offset: Offset?,
 ) -> Resolution fails Refusal | E {
-  entry = pick_entry(listed, version, now, offset)
+  proved require kept <= listed.size
+
+  entry = pick_entry(listed, kept, version, now, offset)
   day_alone_at = if is_day_alone(entry, listed) { offset } else { none }
   tag = read_tag(tag_date(), now)
-  match (entry, tag) {
+  var record = match (entry, tag) {
     (some(written), some(tagged)) => {
       if written.seconds > tagged.seconds { fail Refusal.later_than_tag(written, tagged) }
       decided(written, [:tag_agreed(tagged.seconds), :files_not_needed], day_alone_at)
@@ -103,6 +113,9 @@ fn resolve_listed<E>(
       decided(newest, [:no_entry, :no_tag])
     }
   }
+
+  if listed.get(kept) is some(first) { record.old_history_from = :entry(kept, first.version) }
+  record
 }
 
 fn is_day_alone(picked: Dated?, entries: [Entry]) -> Bool {
