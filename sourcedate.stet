@@ -12,7 +12,7 @@ import ./dates/lines { find_day }
 import ./dates/offset as offsets
 import ./dates/problem
 import ./file_times { newest_file }
-import ./formats/text as texts { find_unversioned, read_entries }
+import ./formats/text as texts { as_name, find_unversioned, read_entries }
 import ./old_history { count_remaining }
 import ./refusal
 import ./resolution
@@ -67,18 +67,20 @@ pub fn resolve_text<E>(
   tag_date: readonly fn() -> Text? fails E,
   files: readonly fn() -> List<FileTime> fails E,
   offset: Offset? = none,
+  old_history_from: Str? = none,
 ) -> Resolution fails Refusal | TextRefusal | E uses nothing {
   claim if succeeds { Moment.from_seconds(result.seconds) <= now }
   claim if succeeds { result.seconds >= 0 }
 
   listed = read_entries(text, format)
-  if find_unversioned(listed, version) is some(index) {
+  kept = count_remaining(listed, as_name(version), as_name(old_history_from))
+  if find_unversioned(listed[..kept], version) is some(index) {
     // A fault in the dates blocks every version, so it's reported first.
-    _ = check_dates(listed, listed.size, now, offset)
+    _ = check_dates(listed, kept, now, offset)
     fail TextRefusal.no_version(index)
   }
 
-  resolve_listed(version, now, listed, listed.size, tag_date, files, offset)
+  resolve_listed(version, now, listed, kept, tag_date, files, offset)
 }
 
 // The first `kept` entries remain, and the rest are left out as old history.

@@ -32,6 +32,11 @@ pub fn read_entries(text: Str, format: Format) -> List<Entry> fails TextRefusal 
   entries
 }
 
+// Returns none for an empty name, which mustn't match an entry that has no version.
+pub fn as_name(name: Str?) -> Str? {
+  if (try name).is_empty() { none } else { name }
+}
+
 // If the version isn't found, returns the index of the first entry that has none, and so may be
 // its.
 pub fn find_unversioned(entries: [Entry], version: Str) -> Size? {

@@ -1,6 +1,6 @@
 // Releases that name the version at which their old history begins.
 
-import sourcedate { Entry, FileTime, Offset, Refusal, Resolution }
+import sourcedate { Entry, FileTime, Format, Offset, Refusal, Resolution, TextRefusal }
 
 const now = Moment.from_seconds(1_799_310_600)  // 2027-01-07T08:30:00Z
 const yesterday = "2027-01-06T00:00:00Z"
@@ -115,4 +115,97 @@ test "a future date in old history comes after a contradiction, and before a rep
   future = entry("0.9", "2062-01-01T00:00:00Z")
   expect resolve("1.4", slipped + [future], "1.1") fails :out_of_order(_, _)
   expect resolve("1.4", [slipped[0], slipped[0], future], "0.9") fails :in_future(_)
+}
+
+fn resolve_text(
+  version: Str,
+  text: Str,
+  format: Format,
+  from: Str?,
+  tag: Text? = none,
+  offset: Str = "+00:00",
+) -> Resolution {
+  sourcedate.resolve_text(
+    version,
+    now,
+    text,
+    format,
+    () => tag,
+    () => one_file,
+    Offset.parse(offset),
+    from,
+  )
+}
+
+const markdown = """
+  ## [2.0.0] - 2027-01-05
+  ## 1.7.0
+  ## 1.6.0 - 2026-11-02
+  ## 1.7.0 - 2026-02-29
+  """
+
+test "a Markdown heading with no date only blocks a release if it remains" {
+  from = each(none, some("1.6.0"))
+  expect resolve_text("2.0.0", markdown, :markdown, from, none, "+01:00") fails Refusal.unreadable(
+    :entry(1, "1.7.0"),
+    :unknown_form,
+  )
+
+  found = resolve_text("2.0.0", markdown, :markdown, "1.7.0", none, "+01:00")
+  expect found.seconds == 1_799_103_600 and found.day_alone_at == Offset { minutes_east: 60 }
+  expect found.old_history_from == :entry(1, "1.7.0")
+}
+
+test "a fence that's never closed is refused, even in old history" {
+  text = markdown + "\n```"
+  expect resolve_text(
+    "2.0.0",
+    text,
+    :markdown,
+    "1.7.0",
+    none,
+    "+01:00",
+  ) fails TextRefusal.unclosed_fence(4)
+}
+
+const rpm = """
+  * Tue Jan 05 2027 Ann Lee - 1.2-1
+  * Mon Nov 02 2026 Ann Lee - 1.1-1
+  * Mon Jun 01 2026 Ann Lee
+  """
+
+test "an entry with no version doesn't block the tag once it's left out" {
+  found = resolve_text(each("1.3-1", ""), rpm, :rpm, "1.1-1", yesterday)
+  expect found.seconds == 1_799_193_600 and found.decided_by == :tag
+  expect found.old_history_from == :entry(1, "1.1-1")
+}
+
+test "an empty name doesn't match an entry with no version" {
+  from = each(none, some(""))
+  expect resolve_text("1.3-1", rpm, :rpm, from, yesterday) fails TextRefusal.no_version(2)
+}
+
+test "an entry with no version that remains is named, after a future date in old history" {
+  text = "{rpm}\n* Tue Dec 01 2026 Ann Lee - 0.9-1"
+  expect resolve_text("1.3-1", text, :rpm, "0.9-1", yesterday) fails TextRefusal.no_version(2)
+
+  future = text.replace("Dec 01 2026", "Dec 01 2062")
+  expect resolve_text("1.3-1", future, :rpm, "0.9-1", yesterday) fails Refusal.in_future(dated)
+    and dated.origin == :entry(3, "0.9-1")
+}
+
+test "the files don't decide if all of a text is left out" {
+  expect resolve_text("1.3-1", rpm, :rpm, "1.2-1") fails Refusal.unlisted_version(_, _)
+}
+
+const debian: Str = embed "../demo/changelog"
+
+test "a Debian changelog's old history is only left out for a later release" {
+  found = resolve_text("1.1-1", debian, :debian, "1.0-1")
+  expect found.seconds == 1_793_608_200 and found.old_history_from == :entry(1, "1.0-1")
+  expect resolve_text("1.0-1", debian, :debian, "1.0-1") == Resolution {
+    seconds: 1_780_315_200,
+    decided_by: :entry(1, "1.0-1"),
+    set_aside: [:no_tag, :files_not_needed],
+  }
 }
