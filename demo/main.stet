@@ -13,6 +13,7 @@ data Options {
   tag_date: Text?,  // the date of the release's tag, if it has one
   format: Format = :debian,  // the changelog's format
   offset: Offset?,  // the project's offset, such as +01:00, for entries that are days alone
+  old_history_from: Text?,  // the version whose entry, and all below it, are left out
 }
 
 Options is cli.Cli {
@@ -34,6 +35,7 @@ fn main() -> u8 {
     tag_date: () => options.tag_date,
     files: () => options.files.map(file_time),
     offset: options.offset,
+    old_history_from: options.old_history_from,
   )
 
   Log.line("chose {resolution}")

@@ -6,7 +6,7 @@ folder=$PWD/tmp/demo-test
 mkdir -p "$folder"
 trap 'rm -r "$folder"' EXIT
 stet build demo/main.stet -o "$folder/demo" > /dev/null
-cp demo/changelog demo/CHANGELOG.md "$folder"
+cp demo/changelog demo/CHANGELOG.md demo/misdated "$folder"
 cd "$folder"
 
 # Takes the exit code, the output and the log, and then the demo's arguments.
@@ -51,6 +51,15 @@ echo '* Mon Nov 02 2026 Ann Lee - 1.1-1' > tern.spec
 expect 0 SOURCE_DATE_EPOCH=1793608200 \
   "chose \"1793608200, from changelog entry 1 (1.1-1), a day alone at -08:30; $others\"" \
   1.1-1 tern.spec --format rpm --offset -08:30
+
+# Old history is only left out if it's named, and doesn't hold the release's own entry.
+slip="error: changelog entry 3 (1.1-1) at 1793608200 is later than changelog entry 2 (1.2-1) at 1780315200, which is above it"
+expect 1 "" "$slip" 1.3-1 misdated
+expect 1 "" "$slip" 1.3-1 misdated --old-history-from ""
+expect 1 "" "$slip" 1.1-1 misdated --old-history-from 1.1-1
+expect 0 SOURCE_DATE_EPOCH=1799139600 \
+  "chose \"1799139600, from changelog entry 1 (1.3-1); $others; old history from changelog entry 3 (1.1-1) was left out\"" \
+  1.3-1 misdated --old-history-from 1.1-1
 
 # A file's name can't start a line of its own in the log.
 two_lines=$(printf 'new\nline')
