@@ -7,7 +7,7 @@ const count = 1_000_000
 
 fn main() -> u8 {
   now = Moment.from_seconds(1_799_310_600)
-  entries = List.filled_by(count, i => Entry {
+  var entries = List.filled_by(count, i => Entry {
     version: "{count - i}",
     date_line: time.format(now - 1m * i),
   })
@@ -20,9 +20,16 @@ fn main() -> u8 {
     "{refusal}"
   }
 
-  Console.print("{oldest}\n{newest_file}\n{unlisted}")
+  // All but the top entry are old history here, and the last of them is out of order.
+  entries[count - 1].date_line = time.format(now)
+  newest =
+    sourcedate.resolve("{count}", now, () => entries, () => none, () => files, none, "{count - 1}")
+
+  Console.print("{oldest}\n{newest_file}\n{unlisted}\n{newest}")
   is_right = oldest.seconds == now.seconds() - 60 * (count - 1)
     and newest_file.seconds == now.seconds() - 1
+    and newest.seconds == now.seconds()
+    and newest.old_history_from == :entry(1, "{count - 1}")
     and unlisted
       == "version 0 has no entry and no tag; the top entry is changelog entry 1 ({count})"
 

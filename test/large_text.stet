@@ -18,10 +18,15 @@ fn main() -> u8 {
     var text = ""
     for version in reverse 1..=count { text.add(entry(format, version)) }
 
-    oldest =
-      sourcedate.resolve_text("1", now, text, format, () => none, () => [], Offset.parse("+01:00"))
+    offset = Offset.parse("+01:00")
+    oldest = sourcedate.resolve_text("1", now, text, format, () => none, () => [], offset)
     Console.print("{oldest}")
     if oldest.seconds != 1_799_103_600 or oldest.decided_by != :entry(count - 1, "1") { return 1 }
+
+    newest =
+      sourcedate.resolve_text("{count}", now, text, format, () => none, () => [], offset, "500000")
+    Console.print("{newest}")
+    if newest.old_history_from != :entry(count - 500_000, "500000") { return 1 }
   }
 
   0
