@@ -1,5 +1,7 @@
-// The rules of NOTES.md, proved of `resolve` for any answers that its lookups could give. The
-// package's users can't import this file.
+// The rules of NOTES.md, proved for any answers that the lookups could give, where the first `kept`
+// entries remain and any others are old history. proved_lookups.stet and proved_text.stet prove
+// that `resolve` and `resolve_text` give just these outcomes. The package's users can't import this
+// file.
 
 // The line in sourcedate.stet only covers what that file imports, which leaves this one out.
 must be proved
@@ -11,7 +13,7 @@ import ./changelog {
 import ./dated { date_in, is_readable }
 import ./dates/lines { find_day, has_problem }
 import ./file_times { is_newest }
-import ./sourcedate { Dated, Entry, FileTime, Offset, Refusal, Resolution, resolve }
+import ./sourcedate { Dated, Entry, FileTime, Offset, Refusal, Resolution, resolve_listed }
 
 spec fn has_entry(entries: [Entry], version: Str) -> Bool {
   any entry in entries { entry.version == version }
@@ -39,16 +41,18 @@ spec fn has_good_dates(
   version: Str,
   now: Moment,
   entries: [Entry],
+  kept: Size,
   offset: Offset?,
   tag: Text?,
   files: [FileTime],
 ) -> Bool {
-  is_sound(entries, entries.size, offset, now)
-    and not is_repeated(entries, version)
+  kept <= entries.size
+    and is_sound(entries, kept, offset, now)
+    and not is_repeated(entries[..kept], version)
     and if tag is some(line) {
-      is_good_tag(line, entries, offset, version, now)
+      is_good_tag(line, entries[..kept], offset, version, now)
     } else {
-      has_entry(entries, version) or (entries.is_empty() and are_good_files(files, now))
+      has_entry(entries[..kept], version) or (entries.is_empty() and are_good_files(files, now))
     }
 }
 
@@ -83,13 +87,15 @@ spec fn is_true(
   version: Str,
   now: Moment,
   entries: [Entry],
+  kept: Size,
   offset: Offset?,
   tag: Text?,
   files: [FileTime],
 ) -> Bool {
   are_files_needed = entries.is_empty() and tag is none
-  match refusal {
-    :unreadable(:entry(_, _), _) | :out_of_order(_, _) => is_first_fault(refusal, entries, offset)
+  kept <= entries.size and match refusal {
+    :unreadable(:entry(_, _), _) | :out_of_order(_, _) =>
+      is_first_fault(refusal, entries[..kept], offset)
     :unreadable(:tag, problem) =>
       tag is some(line) and not is_readable(line) and has_problem(line, problem)
     :unreadable(:file(_), _) => false
@@ -97,22 +103,22 @@ spec fn is_true(
       and (is_top_future(dated, entries, offset, now)
         or is_tag(dated, tag)
         or (are_files_needed and is_newest(dated, files)))
-    :repeated_version(above, below) => are_both_for(version, above, below, entries)
+    :repeated_version(above, below) => are_both_for(version, above, below, entries[..kept])
     :later_than_tag(written, tagged) => written.origin is :entry(index, name)
       and name == version
-      and is_entry(written, entries, offset, index)
+      and is_entry(written, entries[..kept], offset, index)
       and is_tag(tagged, tag)
       and written.seconds > tagged.seconds
     :unlisted_version(asked, top) => asked == version
-      and not has_entry(entries, version)
+      and not has_entry(entries[..kept], version)
       and tag is none
       and entries.size > 0
       and top is :entry(0, name)
       and name == entries[0].version
     :no_source => are_files_needed and files.is_empty()
     :before_1970(dated) => dated.seconds < 0 and match dated.origin {
-      :entry(index, name) => name == version and is_entry(dated, entries, offset, index)
-      :tag => not has_entry(entries, version) and is_tag(dated, tag)
+      :entry(index, name) => name == version and is_entry(dated, entries[..kept], offset, index)
+      :tag => not has_entry(entries[..kept], version) and is_tag(dated, tag)
       :file(_) => are_files_needed and is_newest(dated, files)
     }
   }
@@ -122,14 +128,17 @@ pub fn resolve_answers(
   version: Str,
   now: Moment,
   entries: [Entry],
+  kept: Size,
   offset: Offset?,
   tag: Text?,
   files: [FileTime],
 ) -> Resolution {
+  proved require kept <= entries.size
+
   // A release gets a timestamp exactly when it has a date, and nothing is wrong with those it has.
   claim succeeds
-    == (has_good_dates(version, now, entries, offset, tag, files)
-      and not is_too_early(version, entries, offset, tag, files))
+    == (has_good_dates(version, now, entries, kept, offset, tag, files)
+      and not is_too_early(version, entries[..kept], offset, tag, files))
 
   // Nothing is stamped later than now, or later than its tag.
   claim if succeeds { result.seconds * 1_000_000 <= now.micros() }
@@ -139,39 +148,41 @@ pub fn resolve_answers(
   claim if succeeds { result.seconds >= 0 }
 
   // Nobody is sent to mend the wrong date, or told of a fault that isn't there.
-  claim if fails refusal { is_true(refusal, version, now, entries, offset, tag, files) }
+  claim if fails refusal {
+    is_true(refusal, version, now, entries, kept, offset, tag, files)
+  }
 
   // A contradiction reaches the caller as `read_dates` reports it, whatever the other sources say.
-  claim if read_dates(entries, offset) fails refusal { fails refusal }
+  claim if read_dates(entries[..kept], offset) fails refusal { fails refusal }
 
   // Of the other faults, the first in this order is reported.
-  claim if is_in_order(entries, offset, entries.size) {
-    if not is_sound(entries, entries.size, offset, now) {
+  claim if is_in_order(entries, offset, kept) {
+    if not is_sound(entries, kept, offset, now) {
       fails :in_future(dated) and dated.origin is :entry(_, _)
-    } else if is_repeated(entries, version) {
+    } else if is_repeated(entries[..kept], version) {
       fails :repeated_version(_, _)
     } else if tag is some(line) {
       if not is_readable(line) {
         fails :unreadable(:tag, _)
       } else if date_in(line) > now.seconds() {
         fails :in_future(dated) and dated.origin is :tag
-      } else if not is_good_tag(line, entries, offset, version, now) {
+      } else if not is_good_tag(line, entries[..kept], offset, version, now) {
         fails :later_than_tag(_, _)
       }
-    } else if entries.size > 0 and not has_entry(entries, version) {
+    } else if entries.size > 0 and not has_entry(entries[..kept], version) {
       fails :unlisted_version(_, _)
     }
   }
 
   // A date before 1970 is reported after every other fault.
   claim (fails :before_1970(_))
-    == (has_good_dates(version, now, entries, offset, tag, files)
-      and is_too_early(version, entries, offset, tag, files))
+    == (has_good_dates(version, now, entries, kept, offset, tag, files)
+      and is_too_early(version, entries[..kept], offset, tag, files))
 
   // The record is true, and a source only decides if those above it have no date.
   claim if succeeds {
     match result.decided_by {
-      :entry(index, name) => index < entries.size
+      :entry(index, name) => index < kept
         and name == version
         and entries[index].version == version
         and result.seconds == entries[index].earliest(offset)
@@ -180,7 +191,7 @@ pub fn resolve_answers(
         } else {
           result.set_aside is [:no_tag, :files_not_needed]
         }
-      :tag => not has_entry(entries, version)
+      :tag => not has_entry(entries[..kept], version)
         and tag is some(line)
         and result.seconds == date_in(line)
         and result.set_aside is [:no_entry, :files_not_needed]
@@ -200,7 +211,18 @@ pub fn resolve_answers(
     }
   }
 
-  resolve(version, now, () => copy entries, () => tag, () => copy files, offset)
+  // The record names the first entry that was left out, exactly when one was.
+  claim if succeeds {
+    if kept < entries.size {
+      result.old_history_from is some(:entry(index, name))
+        and index == kept
+        and name == entries[kept].version
+    } else {
+      result.old_history_from is none
+    }
+  }
+
+  resolve_listed(version, now, entries, kept, () => tag, () => copy files, offset)
 }
 
 // Two builders of a release never get different timestamps or records, however far apart their
@@ -210,37 +232,39 @@ pub proof fn builders_agree(
   earlier: Moment,
   later: Moment,
   entries: [Entry],
+  kept: Size,
   offset: Offset?,
   tag: Text?,
   files: [FileTime],
 ) {
-  require earlier <= later
+  require kept <= entries.size, earlier <= later
 
-  claim if resolve_answers(version, earlier, entries, offset, tag, files) returns first {
-    resolve_answers(version, later, entries, offset, tag, files) == first
+  claim if resolve_answers(version, earlier, entries, kept, offset, tag, files) returns first {
+    resolve_answers(version, later, entries, kept, offset, tag, files) == first
   }
 }
 
-// Two copies of the same sources have different file times. If the changelog has any entries, both
-// get the same timestamp and record, or else the same refusal.
+// Two copies of the same sources have different file times. If the changelog has any entries, even
+// if none remains, both get the same timestamp and record, or else the same refusal.
 pub proof fn copies_agree(
   version: Str,
   now: Moment,
   entries: [Entry],
+  kept: Size,
   offset: Offset?,
   tag: Text?,
   files: [FileTime],
   other_files: [FileTime],
 ) {
-  require entries.size > 0
+  require kept <= entries.size, entries.size > 0
 
-  claim if resolve_answers(version, now, entries, offset, tag, files) returns first {
-    resolve_answers(version, now, entries, offset, tag, other_files) returns second
+  claim if resolve_answers(version, now, entries, kept, offset, tag, files) returns first {
+    resolve_answers(version, now, entries, kept, offset, tag, other_files) returns second
       and second == first
   }
 
-  claim if resolve_answers(version, now, entries, offset, tag, files) fails first {
-    resolve_answers(version, now, entries, offset, tag, other_files) fails second
+  claim if resolve_answers(version, now, entries, kept, offset, tag, files) fails first {
+    resolve_answers(version, now, entries, kept, offset, tag, other_files) fails second
       and second == first
   }
 }
@@ -251,20 +275,22 @@ pub proof fn offsets_agree(
   version: Str,
   now: Moment,
   entries: [Entry],
+  kept: Size,
   offset: Offset?,
   other_offset: Offset?,
   tag: Text?,
   files: [FileTime],
 ) {
+  require kept <= entries.size
   require every entry in entries { find_day(entry.date_line) is none }
 
-  claim if resolve_answers(version, now, entries, offset, tag, files) returns first {
-    resolve_answers(version, now, entries, other_offset, tag, files) returns second
+  claim if resolve_answers(version, now, entries, kept, offset, tag, files) returns first {
+    resolve_answers(version, now, entries, kept, other_offset, tag, files) returns second
       and second == first
   }
 
-  claim if resolve_answers(version, now, entries, offset, tag, files) fails first {
-    resolve_answers(version, now, entries, other_offset, tag, files) fails second
+  claim if resolve_answers(version, now, entries, kept, offset, tag, files) fails first {
+    resolve_answers(version, now, entries, kept, other_offset, tag, files) fails second
       and second == first
   }
 
@@ -278,12 +304,12 @@ pub proof fn offsets_agree(
     is_in_order(entries, offset, count) == is_in_order(entries, other_offset, count)
   }
 
-  prove if read_dates(entries, offset) fails first {
-    read_dates(entries, other_offset) fails second and second == first
+  prove if read_dates(entries[..kept], offset) fails first {
+    read_dates(entries[..kept], other_offset) fails second and second == first
   }
 
-  prove if changelog.pick_entry(entries, entries.size, version, now, offset) returns first {
-    changelog.pick_entry(entries, entries.size, version, now, other_offset) returns second
+  prove if changelog.pick_entry(entries, kept, version, now, offset) returns first {
+    changelog.pick_entry(entries, kept, version, now, other_offset) returns second
       and second == first
   }
 }

@@ -4,6 +4,7 @@
 
 must be proved
 
+import ./old_history { count_remaining }
 import ./proved { resolve_answers }
 import ./sourcedate { Entry, FileTime, Format, Offset, Refusal, Resolution, resolve, resolve_text }
 
@@ -25,7 +26,7 @@ spec fn were_answers(entries: [Entry], tag: Text?, files: [FileTime]) -> Bool {
     and every Sources.files() returned answer { answer == files }
 }
 
-pub fn resolve_sources(version: Str, now: Moment, offset: Offset?) -> Resolution {
+pub fn resolve_sources(version: Str, now: Moment, offset: Offset?, from: Str?) -> Resolution {
   // Each lookup is asked at most once, and the files only if there are no entries and no tag.
   claim Sources.entries.calls.size <= 1
   claim Sources.tag_date.calls.size <= 1
@@ -50,14 +51,30 @@ pub fn resolve_sources(version: Str, now: Moment, offset: Offset?) -> Resolution
   // The outcome depends on nothing but the answers, so all the rules in proved.stet hold here too.
   claim every entries: List<Entry>, tag: Text?, files: List<FileTime> {
     if were_answers(entries, tag, files)
-        and resolve_answers(version, now, entries, offset, tag, files) returns expected {
+        and resolve_answers(
+          version,
+          now,
+          entries,
+          count_remaining(entries, version, from),
+          offset,
+          tag,
+          files,
+        ) returns expected {
       succeeds and result == expected
     }
   }
 
   claim every entries: List<Entry>, tag: Text?, files: List<FileTime> {
     if were_answers(entries, tag, files)
-        and resolve_answers(version, now, entries, offset, tag, files) fails expected {
+        and resolve_answers(
+          version,
+          now,
+          entries,
+          count_remaining(entries, version, from),
+          offset,
+          tag,
+          files,
+        ) fails expected {
       fails Refusal(refusal) and refusal == expected
     }
   }
@@ -69,6 +86,7 @@ pub fn resolve_sources(version: Str, now: Moment, offset: Offset?) -> Resolution
     () => Sources.tag_date(),
     () => Sources.files(),
     offset,
+    from,
   )
 }
 
@@ -78,6 +96,7 @@ pub fn resolve_text_sources(
   text: Str,
   format: Format,
   offset: Offset?,
+  from: Str?,
 ) -> Resolution {
   // Each lookup is asked at most once, and the files only if the text is blank and there's no tag.
   claim Sources.tag_date.calls.size <= 1
@@ -92,5 +111,14 @@ pub fn resolve_text_sources(
     fails LookupFailure { code } and code == failure.code
   }
 
-  resolve_text(version, now, text, format, () => Sources.tag_date(), () => Sources.files(), offset)
+  resolve_text(
+    version,
+    now,
+    text,
+    format,
+    () => Sources.tag_date(),
+    () => Sources.files(),
+    offset,
+    from,
+  )
 }

@@ -4,10 +4,16 @@ must be proved
 
 import ./changelog { check_dates }
 import ./dates/lines { find_day }
-import ./formats/text { read_entries }
+import ./formats/text { as_name, read_entries }
+import ./old_history { count_remaining }
 import ./proved { copies_agree, offsets_agree, resolve_answers }
 import ./sourcedate {
   Entry, FileTime, Format, Offset, Refusal, Resolution, TextRefusal, resolve_text,
+}
+
+// How many of a text's entries remain.
+pub spec fn kept_in(entries: [Entry], version: Str, from: Str?) -> Size {
+  count_remaining(entries, as_name(version), as_name(from))
 }
 
 // Whether the version isn't found, and an entry that has none may be its.
@@ -22,6 +28,7 @@ pub fn resolve_text_answers(
   changelog: Str,
   format: Format,
   offset: Offset?,
+  from: Str?,
   tag: Text?,
   files: [FileTime],
 ) -> Resolution {
@@ -29,33 +36,39 @@ pub fn resolve_text_answers(
     fails TextRefusal(refusal) and refusal == expected
   }
 
-  // No other source stands in for an entry that may be the release's.
-  claim if read_entries(changelog, format) returns entries
-      and may_be_unversioned(entries, version) {
-    if check_dates(entries, entries.size, now, offset) fails expected {
-      fails Refusal(refusal) and refusal == expected
-    } else {
-      fails TextRefusal.no_version(index)
-        and index < entries.size
-        and entries[index].version.is_empty()
-        and every above in 0..index { not entries[above].version.is_empty() }
+  // No other source stands in for an entry that remains and may be the release's.
+  claim if read_entries(changelog, format) returns entries {
+    kept = kept_in(entries, version, from)
+    if may_be_unversioned(entries[..kept], version) {
+      if check_dates(entries, kept, now, offset) fails expected {
+        fails Refusal(refusal) and refusal == expected
+      } else {
+        fails TextRefusal.no_version(index)
+          and index < kept
+          and entries[index].version.is_empty()
+          and every above in 0..index { not entries[above].version.is_empty() }
+      }
     }
   }
 
   // Otherwise the outcome is that of its entries, so all the rules in proved.stet hold here too.
-  claim if read_entries(changelog, format) returns entries
-      and not may_be_unversioned(entries, version)
-      and resolve_answers(version, now, entries, offset, tag, files) returns expected {
-    succeeds and result == expected
+  claim if read_entries(changelog, format) returns entries {
+    kept = kept_in(entries, version, from)
+    if not may_be_unversioned(entries[..kept], version)
+        and resolve_answers(version, now, entries, kept, offset, tag, files) returns expected {
+      succeeds and result == expected
+    }
   }
 
-  claim if read_entries(changelog, format) returns entries
-      and not may_be_unversioned(entries, version)
-      and resolve_answers(version, now, entries, offset, tag, files) fails expected {
-    fails Refusal(refusal) and refusal == expected
+  claim if read_entries(changelog, format) returns entries {
+    kept = kept_in(entries, version, from)
+    if not may_be_unversioned(entries[..kept], version)
+        and resolve_answers(version, now, entries, kept, offset, tag, files) fails expected {
+      fails Refusal(refusal) and refusal == expected
+    }
   }
 
-  resolve_text(version, now, changelog, format, () => tag, () => copy files, offset)
+  resolve_text(version, now, changelog, format, () => tag, () => copy files, offset, from)
 }
 
 // If the text isn't blank, two copies of the sources get the same timestamp and record, or else the
@@ -66,35 +79,48 @@ pub proof fn text_copies_agree(
   changelog: Str,
   format: Format,
   offset: Offset?,
+  from: Str?,
   tag: Text?,
   files: [FileTime],
   other_files: [FileTime],
 ) {
   require not changelog.is_blank()
 
-  claim if resolve_text_answers(version, now, changelog, format, offset, tag, files) returns first {
-    resolve_text_answers(version, now, changelog, format, offset, tag, other_files) returns second
-      and second == first
-  }
-
-  claim if resolve_text_answers(version, now, changelog, format, offset, tag, files) fails Refusal(
-    first
-  ) {
-    resolve_text_answers(version, now, changelog, format, offset, tag, other_files) fails Refusal(
-      second
-    ) and second == first
+  claim if resolve_text_answers(
+    version, now, changelog, format, offset, from, tag, files,
+  ) returns first {
+    resolve_text_answers(
+      version, now, changelog, format, offset, from, tag, other_files,
+    ) returns second and second == first
   }
 
   claim if resolve_text_answers(
-    version, now, changelog, format, offset, tag, files,
+    version, now, changelog, format, offset, from, tag, files,
+  ) fails Refusal(first) {
+    resolve_text_answers(
+      version, now, changelog, format, offset, from, tag, other_files,
+    ) fails Refusal(second) and second == first
+  }
+
+  claim if resolve_text_answers(
+    version, now, changelog, format, offset, from, tag, files,
   ) fails TextRefusal(first) {
     resolve_text_answers(
-      version, now, changelog, format, offset, tag, other_files,
+      version, now, changelog, format, offset, from, tag, other_files,
     ) fails TextRefusal(second) and second == first
   }
 
   if read_entries(changelog, format) returns entries {
-    copies_agree(version, now, entries, offset, tag, files, other_files)
+    copies_agree(
+      version,
+      now,
+      entries,
+      kept_in(entries, version, from),
+      offset,
+      tag,
+      files,
+      other_files,
+    )
   }
 }
 
@@ -106,6 +132,7 @@ pub proof fn text_offsets_agree(
   format: Format,
   offset: Offset?,
   other_offset: Offset?,
+  from: Str?,
   tag: Text?,
   files: [FileTime],
 ) {
@@ -113,28 +140,40 @@ pub proof fn text_offsets_agree(
     every entry in entries { find_day(entry.date_line) is none }
   }
 
-  claim if resolve_text_answers(version, now, changelog, format, offset, tag, files) returns first {
-    resolve_text_answers(version, now, changelog, format, other_offset, tag, files) returns second
-      and second == first
-  }
-
-  claim if resolve_text_answers(version, now, changelog, format, offset, tag, files) fails Refusal(
-    first
-  ) {
-    resolve_text_answers(version, now, changelog, format, other_offset, tag, files) fails Refusal(
-      second
-    ) and second == first
+  claim if resolve_text_answers(
+    version, now, changelog, format, offset, from, tag, files,
+  ) returns first {
+    resolve_text_answers(
+      version, now, changelog, format, other_offset, from, tag, files,
+    ) returns second and second == first
   }
 
   claim if resolve_text_answers(
-    version, now, changelog, format, offset, tag, files,
+    version, now, changelog, format, offset, from, tag, files,
+  ) fails Refusal(first) {
+    resolve_text_answers(
+      version, now, changelog, format, other_offset, from, tag, files,
+    ) fails Refusal(second) and second == first
+  }
+
+  claim if resolve_text_answers(
+    version, now, changelog, format, offset, from, tag, files,
   ) fails TextRefusal(first) {
     resolve_text_answers(
-      version, now, changelog, format, other_offset, tag, files,
+      version, now, changelog, format, other_offset, from, tag, files,
     ) fails TextRefusal(second) and second == first
   }
 
   if read_entries(changelog, format) returns entries {
-    offsets_agree(version, now, entries, offset, other_offset, tag, files)
+    offsets_agree(
+      version,
+      now,
+      entries,
+      kept_in(entries, version, from),
+      offset,
+      other_offset,
+      tag,
+      files,
+    )
   }
 }

@@ -84,7 +84,7 @@ pub fn resolve_text<E>(
 }
 
 // The first `kept` entries remain, and the rest are left out as old history.
-fn resolve_listed<E>(
+internal fn resolve_listed<E>(
   version: Str,
   now: Moment,
   listed: [Entry],

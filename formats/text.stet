@@ -34,6 +34,8 @@ pub fn read_entries(text: Str, format: Format) -> List<Entry> fails TextRefusal 
 
 // Returns none for an empty name, which mustn't match an entry that has no version.
 pub fn as_name(name: Str?) -> Str? {
+  claim if name is some(given) and given.size > 0 { result == name } else { result is none }
+
   if (try name).is_empty() { none } else { name }
 }
 
