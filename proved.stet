@@ -1,7 +1,6 @@
 // The rules of NOTES.md, proved for any answers that the lookups could give, where the first `kept`
-// entries remain and any others are old history. proved_lookups.stet and proved_text.stet prove
-// that `resolve` and `resolve_text` give just these outcomes. The package's users can't import this
-// file.
+// entries remain and any others are old history. `resolve` and `resolve_text` are proved to give
+// just these outcomes. The package's users can't import this file.
 
 // The line in sourcedate.stet only covers what that file imports, which leaves this one out.
 must be proved
@@ -13,7 +12,8 @@ import ./changelog {
 import ./dated { date_in, is_readable }
 import ./dates/lines { find_day, has_problem }
 import ./file_times { is_newest }
-import ./sourcedate { Dated, Entry, FileTime, Offset, Refusal, Resolution, resolve_listed }
+import ./old_history { count_remaining }
+import ./sourcedate { Dated, Entry, FileTime, Offset, Refusal, Resolution, resolve, resolve_listed }
 
 spec fn has_entry(entries: [Entry], version: Str) -> Bool {
   any entry in entries { entry.version == version }
@@ -311,5 +311,68 @@ pub proof fn offsets_agree(
   prove if changelog.pick_entry(entries, kept, version, now, offset) returns first {
     changelog.pick_entry(entries, kept, version, now, other_offset) returns second
       and second == first
+  }
+}
+
+// Whether the record gives no timestamp that the changelog rules out. The entries above the one
+// that it names as left out aren't contradicted, and no entry at all is in the future.
+pub spec fn is_safe(record: Resolution, entries: [Entry], offset: Offset?, now: Moment) -> Bool {
+  kept = if record.old_history_from is some(:entry(index, _)) { index } else { entries.size }
+  kept <= entries.size
+    and (every below in 0..kept {
+      every above in 0..below {
+        entries[below].earliest(offset) <= entries[above].latest(offset)
+      }
+    })
+    and every entry in entries { not entry.is_future(offset, now) }
+}
+
+// What naming old history must never do to entries that the caller makes.
+pub fn resolve_from(
+  version: Str,
+  now: Moment,
+  entries: [Entry],
+  offset: Offset?,
+  from: Str?,
+  tag: Text?,
+  files: [FileTime],
+) -> Resolution {
+  spec kept = count_remaining(entries, version, from)
+
+  claim if resolve_answers(version, now, entries, kept, offset, tag, files) returns expected {
+    succeeds and result == expected
+  }
+
+  claim if resolve_answers(version, now, entries, kept, offset, tag, files) fails expected {
+    fails refusal and refusal == expected
+  }
+
+  claim if succeeds { is_safe(result, entries, offset, now) }
+
+  // No other source stands in for the release's own entry, wherever it is.
+  claim if succeeds {
+    every i, entry in entries {
+      if entry.version == version { result.decided_by is :entry(index, _) and index == i }
+    }
+  }
+
+  claim if fails :unlisted_version(_, _) { not has_entry(entries, version) }
+
+  resolve(version, now, () => copy entries, () => tag, () => copy files, offset, from)
+}
+
+// A release that resolves with no old history named gets the same timestamp with any name.
+pub proof fn names_agree(
+  version: Str,
+  now: Moment,
+  entries: [Entry],
+  offset: Offset?,
+  from: Str?,
+  tag: Text?,
+  files: [FileTime],
+) {
+  claim if resolve_from(version, now, entries, offset, none, tag, files) returns first {
+    resolve_from(version, now, entries, offset, from, tag, files) returns second
+      and second.seconds == first.seconds
   }
 }

@@ -6,7 +6,7 @@ import ./changelog { check_dates }
 import ./dates/lines { find_day }
 import ./formats/text { as_name, read_entries }
 import ./old_history { count_remaining }
-import ./proved { copies_agree, offsets_agree, resolve_answers }
+import ./proved { copies_agree, is_safe, offsets_agree, resolve_answers }
 import ./sourcedate {
   Entry, FileTime, Format, Offset, Refusal, Resolution, TextRefusal, resolve_text,
 }
@@ -175,5 +175,49 @@ pub proof fn text_offsets_agree(
       tag,
       files,
     )
+  }
+}
+
+// A text that resolves with no old history named gets the same timestamp with any name.
+pub proof fn text_names_agree(
+  version: Str,
+  now: Moment,
+  changelog: Str,
+  format: Format,
+  offset: Offset?,
+  from: Str?,
+  tag: Text?,
+  files: [FileTime],
+) {
+  claim if resolve_text_answers(
+    version, now, changelog, format, offset, none, tag, files,
+  ) returns first {
+    resolve_text_answers(version, now, changelog, format, offset, from, tag, files) returns second
+      and second.seconds == first.seconds
+  }
+}
+
+// Naming old history hides no future date, no contradiction in what remains, and no entry for the
+// release itself.
+pub proof fn text_is_safe(
+  version: Str,
+  now: Moment,
+  changelog: Str,
+  format: Format,
+  offset: Offset?,
+  from: Str?,
+  tag: Text?,
+  files: [FileTime],
+) {
+  claim if resolve_text_answers(
+    version, now, changelog, format, offset, from, tag, files,
+  ) returns record {
+    read_entries(changelog, format) returns entries
+      and is_safe(record, entries, offset, now)
+      and every i, entry in entries {
+        if entry.version == version and not version.is_empty() {
+          record.decided_by is :entry(index, _) and index == i
+        }
+      }
   }
 }
