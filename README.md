@@ -38,7 +38,7 @@ fn main() {
 }
 ```
 
-If you make the entries yourself, call `resolve`, which takes the same optional `offset`:
+If you make the entries yourself, call `resolve`, which takes the same optional `offset` and `old_history_from`:
 
 ```stet
 import acme/sourcedate { Entry }
@@ -68,7 +68,7 @@ Each is a `readonly fn`, so it may read files but can't change them. Nor can it 
 | `tag_date` | The date of the release's tag as text, or `none` if there's no tag. |
 | `files` | A `FileTime { path, modified }` for each tracked file, of which the newest decides. It's only asked if there are no entries and no tag. File times differ between checkouts, so return `[]` to rule them out. |
 
-The result has the `seconds`, the entry, tag or file that it was `decided_by`, and a `set_aside` list that says what became of the other two sources. If a day alone decided, `day_alone_at` is the offset, and otherwise it's `none`. It prints as one line, for a build's log. Give it to `Log.line`, which escapes any line break in a version or a path.
+The result has the `seconds`, the entry, tag or file that it was `decided_by`, and a `set_aside` list that says what became of the other two sources. If a day alone decided, `day_alone_at` is the offset, and otherwise it's `none`. If old history was left out, `old_history_from` is its first entry. It prints as one line, for a build's log. Give it to `Log.line`, which escapes any line break in a version or a path.
 
 ## A changelog's text
 `resolve_text` takes the entries in the text's order. Lines may end in CRLF, and a leading byte order mark is ignored. Only these shapes of heading are read:
@@ -81,6 +81,8 @@ The result has the `seconds`, the entry, tag or file that it was `decided_by`, a
 
 In Markdown, a heading is left out if its first word, without its link, has no digit, or if its date is `Unreleased` in any case. So `## Version 1.2 - 2027-01-05` is left out. So is what's between fences of three backticks, but `~~~` isn't a fence. Any other `## ` heading is an entry with no date.
 
+In Debian, a damaged heading starts an entry with no version if it has no indent, doesn't start with `#`, and has a digit and then `urgency=`. One that's damaged past that, as by an indent or by losing its `urgency=` too, is skipped as an entry's text. Its trailer is then an entry with no version. But if the entry above has no trailer, it takes that one's date, and if the skipped heading has no trailer, its entry is lost.
+
 An entry with no date is kept, and so is refused as unreadable. One with no version is kept too, and its date is checked. File times only decide if the text is blank.
 
 ## Days alone
@@ -90,8 +92,23 @@ State your project's offset, from -23:59 to +23:59, as `Offset { minutes_east: -
 - It's one fixed offset, with no summer time.
 - It's used for nothing else. A time with no zone, an ambiguous abbreviation and a tag that's a day alone are still refused.
 
+## Old history
+One slip in an old entry would block every later release. In demo/misdated, 1.1-1 is dated after 1.2-1, so 1.3-1 is refused until you name the version at which old history begins:
+
+    $ tmp/demo 1.3-1 demo/misdated
+    error: changelog entry 3 (1.1-1) at 1793608200 is later than changelog entry 2 (1.2-1) at 1780315200, which is above it
+    $ tmp/demo 1.3-1 demo/misdated --old-history-from 1.1-1
+    chose "1799139600, from changelog entry 1 (1.3-1); there's no tag; file times weren't needed; old history from changelog entry 3 (1.1-1) was left out"
+    SOURCE_DATE_EPOCH=1799139600
+
+In a program, pass `old_history_from: "1.1-1"` to `resolve_text` or `resolve`. That version's top entry and all below it are left out, and the release resolves from what remains.
+- The name is matched exactly, as the release's version is. Nothing is left out if it has no entry, or if the version that you're building has an entry in the old history.
+- An entry that's left out may be out of order, have a date that can't be read, or have no version.
+- A date in the future is still refused, even in old history, and so is a fence that's never closed.
+- File times don't decide, even if every entry is left out.
+
 ## Refusals
-`resolve` fails with a `Refusal`, which prints as a message. It checks the changelog from the top, then whether it's in the future, then the version's entry, and then the tag. A date before 1970 is reported last.
+`resolve` fails with a `Refusal`, which prints as a message. It checks the changelog from the top, then whether it's in the future, then the version's entry, and then the tag. A date before 1970 is reported last. An entry that's left out as old history can't cause `:unreadable`, `:out_of_order` or `:no_version`.
 
 | Case | When |
 |-|-|
@@ -127,18 +144,20 @@ A zone is an offset (`+01`, `+0100`, `+01:00`) or an abbreviation with one meani
 What follows a Unix date's year is skipped as its author, unless the first word is plainly a zone, `AM`, `PM` or `DST`. A second zone in other punctuation, such as `<+0100>`, `[ +0100 ]` or `EST.`, and `(PM)` are skipped too, so the line is read by its first zone.
 
 ## Demo
-demo/main.stet reads a changelog through the package, and real files' times. Its `--format` is `debian` unless you give `rpm` or `markdown`.
+demo/main.stet reads a changelog through the package, and real files' times. Its `--format` is `debian` unless you give `rpm` or `markdown`, and `--old-history-from` names where old history begins.
 
     stet build demo/main.stet -o tmp/demo
     tmp/demo 1.1-1 demo/changelog --tag-date 2026-11-02T10:00:00+01:00
     tmp/demo 1.2.0 demo/CHANGELOG.md --format markdown --offset +01:00
 
 ## What's proved
-For any answers that the lookups give and any offset, and with dates cut to whole seconds (proved.stet, and the claims beside the code):
+For any answers that the lookups give, any offset and any name for old history, and with dates cut to whole seconds (proved.stet, and the claims beside the code):
 - The timestamp is never negative, and never later than the current time or the tag. Two builders whose clocks differ never get different timestamps or records.
-- If the changelog has any entries, the files' times never change the timestamp, the record or the refusal.
-- An entry or a tag in the future gives no timestamp, and nor does a file in the future when files are asked for.
-- If the changelog's dates contradict its order there's no timestamp, and the first contradiction is reported, unless an unreadable date comes before it.
+- If the changelog has any entries, even if all are left out, the files' times never change the timestamp, the record or the refusal.
+- An entry or a tag in the future gives no timestamp, even if the entry is left out, and nor does a file in the future when files are asked for.
+- If the entries that remain contradict their order there's no timestamp, and the first contradiction is reported, unless an unreadable date comes before it.
+- A release that resolves with no old history named gets the same timestamp with any name.
+- Entries are left out exactly when the name has an entry, and the release has none at or below the name's top one. The record then names that entry. Otherwise the name changes nothing.
 - Apart from a day alone, a date line is accepted exactly when it's in one of the forms, with a real day, time and zone. It then has one reading, and gives that instant. A date and time in one of the forms that has no zone, or one of the 22 ambiguous abbreviations, is refused for that reason. A line is only told that its zone is unknown or ambiguous, or that there's no such date, if its day and time are spelled as a form has them. No abbreviation is accepted but the 28 that are listed, and the months' names are those in Stet's std.
 - If no entry is a day alone, the offset never changes the timestamp, the record or the refusal. A line with a time in one of the forms is never taken for a day alone.
 - With an offset, an entry that's just a day in the calendar, in one of the three spellings, stands for the 24 hours from its midnight at that offset. The record gives the offset exactly when a day alone decided. Telling whether words after a day are its author is only tested.
@@ -149,13 +168,14 @@ For any answers that the lookups give and any offset, and with dates cut to whol
 For any text (proved_text.stet, and the claims in formats/):
 - If it isn't blank, the files' times never change the timestamp, the record or the refusal.
 - Each line that's recognized as a heading, after any `%changelog` in RPM and outside the fences in Markdown, gives one entry, in the text's order. An RPM or Markdown entry is read from its own line alone. A Debian entry's date is the trailer that comes next, and only if no heading comes first. Any other trailer is an entry with no version. Recognizing a heading or a fence, and finding the version and the date in a heading, are only tested.
-- If the version isn't found and an entry has none, there's no timestamp, and the first such entry is named unless the entries' dates have a fault.
-- Otherwise a text that can be read gives just what `resolve` gives for its entries.
+- If it resolves with no old history named, it gets the same timestamp with any name.
+- If the version isn't found and an entry that remains has none, there's no timestamp, and the first such entry is named unless the entries' dates have a fault.
+- Otherwise a text that can be read gives just what `resolve` gives for its entries, except that in finding old history an empty version or name matches no entry.
 
 For lookups that ask the outside world, and so may fail or answer differently each time (proved_lookups.stet):
 - Each is asked at most once, and the files only if there are no entries and no tag. For `resolve_text`, the text has to be blank.
 - A lookup's failure reaches the caller.
-- Otherwise the result or the refusal of `resolve` depends only on the version, the current time, the offset and the answers, and all the rules above hold of it.
+- Otherwise the result or the refusal of `resolve` depends only on the version, the current time, the offset, the name for old history and the answers, and all the rules above hold of it.
 
 The compiler checks that the lookups can't write, and that the package uses no port.
 
