@@ -104,7 +104,7 @@ One slip in an old entry would block every later release. In demo/misdated, 1.1-
 In a program, pass `old_history_from: "1.1-1"` to `resolve_text` or `resolve`. That version's top entry and all below it are left out, and the release resolves from what remains.
 - The name is matched exactly, as the release's version is. Nothing is left out if it has no entry, or if the version that you're building has an entry in the old history.
 - An entry that's left out may be out of order, have a date that can't be read, or have no version.
-- A date in the future is still refused, even in old history, and so is a fence that's never closed.
+- A date in the future is still refused in old history, if it can be read. So is a fence that's never closed.
 - File times don't decide, even if every entry is left out.
 
 ## Refusals
@@ -151,14 +151,17 @@ demo/main.stet reads a changelog through the package, and real files' times. Its
     tmp/demo 1.2.0 demo/CHANGELOG.md --format markdown --offset +01:00
 
 ## What's proved
+These rules are about the entries that you make, or that are found in your text. Recognizing them in a text is only tested. An entry that's missed isn't checked at all, and if it's your release's, the tag may decide while the record says that there's no entry. REVIEWS.md shows Markdown in which that happens.
+
 For any answers that the lookups give, any offset and any name for old history, and with dates cut to whole seconds (proved.stet, and the claims beside the code):
 - The timestamp is never negative, and never later than the current time or the tag. Two builders whose clocks differ never get different timestamps or records.
 - If the changelog has any entries, even if all are left out, the files' times never change the timestamp, the record or the refusal.
-- An entry or a tag in the future gives no timestamp, even if the entry is left out, and nor does a file in the future when files are asked for.
+- There's no timestamp if the tag, an entry or a file that would decide is in the future. That includes an entry in old history, if its date can be read.
 - If the entries that remain contradict their order there's no timestamp, and the first contradiction is reported, unless an unreadable date comes before it.
 - A release that resolves with no old history named gets the same timestamp with any name.
-- Entries are left out exactly when the name has an entry, and the release has none at or below the name's top one. The record then names that entry. Otherwise the name changes nothing.
-- Apart from a day alone, a date line is accepted exactly when it's in one of the forms, with a real day, time and zone. It then has one reading, and gives that instant. A date and time in one of the forms that has no zone, or one of the 22 ambiguous abbreviations, is refused for that reason. A line is only told that its zone is unknown or ambiguous, or that there's no such date, if its day and time are spelled as a form has them. No abbreviation is accepted but the 28 that are listed, and the months' names are those in Stet's std.
+- Old history begins at the top entry for the version that you name, and the record names that entry. The name changes nothing if there's no such entry, or if your release has an entry there or below.
+- Apart from a day alone, a date line is accepted exactly when it's in one of the forms, with a real day, time and zone. It then has one reading, and gives that instant. The only abbreviations accepted are the 28 in dates/zones.stet, and the months' names are those in Stet's std.
+- A date and time in one of the forms is refused for its zone if it has none, or has one of the 22 ambiguous abbreviations. A line whose day or time fits no form is never blamed on an unknown or ambiguous zone, or on there being no such date.
 - If no entry is a day alone, the offset never changes the timestamp, the record or the refusal. A line with a time in one of the forms is never taken for a day alone.
 - With an offset, an entry that's just a day in the calendar, in one of the three spellings, stands for the 24 hours from its midnight at that offset. The record gives the offset exactly when a day alone decided. Telling whether words after a day are its author is only tested.
 - The timestamp is the date of the source that the record names, a source only decides if those before it have no date, and the record of the others is true.
@@ -167,10 +170,11 @@ For any answers that the lookups give, any offset and any name for old history, 
 
 For any text (proved_text.stet, and the claims in formats/):
 - If it isn't blank, the files' times never change the timestamp, the record or the refusal.
-- Each line that's recognized as a heading, after any `%changelog` in RPM and outside the fences in Markdown, gives one entry, in the text's order. An RPM or Markdown entry is read from its own line alone. A Debian entry's date is the trailer that comes next, and only if no heading comes first. Any other trailer is an entry with no version. Recognizing a heading or a fence, and finding the version and the date in a heading, are only tested.
+- Each line that's recognized as an entry's heading gives one entry, in the text's order, unless it's before `%changelog` in RPM or between fences in Markdown. Recognizing a heading, reading its version and date, and telling where a fence opens and closes are only tested.
+- An RPM or Markdown entry is read from its own line alone. A Debian entry's date is the next trailer, unless another heading comes first. Any other trailer is an entry with no version.
 - If it resolves with no old history named, it gets the same timestamp with any name.
 - If the version isn't found and an entry that remains has none, there's no timestamp, and the first such entry is named unless the entries' dates have a fault.
-- Otherwise a text that can be read gives just what `resolve` gives for its entries, except that in finding old history an empty version or name matches no entry.
+- Unless it's refused for that, for an unclosed fence or for having no entries, a text gives just what `resolve` gives for its entries. The one difference is that an empty version or name matches no entry when old history is looked for.
 
 For lookups that ask the outside world, and so may fail or answer differently each time (proved_lookups.stet):
 - Each is asked at most once, and the files only if there are no entries and no tag. For `resolve_text`, the text has to be blank.
@@ -182,7 +186,7 @@ The compiler checks that the lookups can't write, and that the package uses no p
 ### Where the proofs stop
 - **At your lookups.** Stet proves a function that takes closures only for those that it's passed, which is why `stet prove` says that the claims in `resolve` and `resolve_text` hold "only for the closures and arguments that this program passes". The three files above pass lookups that stand for any answer, and one type of failure, with any version and time. Your own closures and failure types aren't part of that proof. To have it checked on them, put a claim on your function that calls `resolve`. Nothing says that a lookup's answers are true to your files, or that it returns without a panic.
 - **At the tables.** The proofs take each abbreviation's offset, which of them had another before 1970, the weekdays' names and which words can't begin an author as given. Whether an abbreviation has a meaning that the tz database, git and PostgreSQL all lack is a judgment, which nothing checks.
-- **At a line that's in none of the forms.** It's proved to be refused, as `:unknown_form` or `:missing_zone`, but not which.
+- **At a line that's in none of the forms.** It's proved to be refused, as `:unknown_form` or `:missing_zone`, but not which. The exception is an entry that begins with a day, when you state an offset, since the words after the day may be taken for its author.
 - **At the values.** No proof covers the text that a `Resolution` or a refusal prints.
 
 ## What's only tested
