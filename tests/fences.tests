@@ -37,3 +37,100 @@ test "a block that's properly closed hides no entry" {
     and dated.origin == :entry(1, "1.1")
     and dated.seconds == 2_929_651_200
 }
+
+table Marker | written: Str {
+  dash       | "- "
+  star       | "* "
+  plus       | "+   "
+  one        | "1. "
+  ten        | "10) "
+}
+
+// What comes between the marker of a block's innermost item and its opening fence.
+type Lead = nothing | text | blank_line | unindented_text | inner_list
+
+// What ends a list, so that a block after it is in no item.
+table Divider | written: Str {
+  paragraph   | "\nThen:"
+  heading     | "### Then"
+  rule        | "* * *"
+  quote       | "> Then:"
+}
+
+// How far a fence is from its item's text, or from the start of the line if it's in no item.
+type Shift = Int where 0 <= it <= 3
+type Markers = List<Marker> where it.size <= 3
+
+// A block that's in no item is always closed, since CommonMark would run it on to the next fence.
+data Block {
+  divider: Divider,
+  markers: Markers,
+  lead: Lead,
+  opening: Shift,
+  closing: Shift?,
+  has_tabs: Bool,
+}
+
+type Blocks = List<Block> where it.size <= 3
+type Sections = List<Blocks> where it.size <= 4
+
+fn Block.indent(self, columns: Int) -> Text {
+  if @has_tabs { "\t".repeat(columns / 4) + " ".repeat(columns % 4) } else { " ".repeat(columns) }
+}
+
+// Adds the block and its list to the text, and returns the index of the line that opens it.
+fn Block.write(self, edit text: Text) -> Int {
+  text.add("{@divider.written}\n\n")
+  var margin = 0
+  for depth, marker in @markers {
+    if depth > 0 { text.add("Also:\n\n") }
+    text.add(@indent(margin) + marker.written)
+    margin += marker.written.size
+  }
+
+  is_in_item = margin > 0
+  if is_in_item {
+    text.add(match @lead {
+      :nothing => ""
+      :text => "Build:\n"
+      :blank_line => "Build:\n\n"
+      :unindented_text => "Build it\nlike this:\n"
+      :inner_list => "Build:\n{@indent(margin)}-   here\n"
+    })
+  }
+
+  opened = text.count("\n")
+  if text.ends_with("\n") { text.add(@indent(margin + @opening)) }
+  text.add("```sh\n\n")
+  for code in ["## 9.9 - 2062-01-01", "- make", "```sh"] { text.add("{@indent(margin)}{code}\n") }
+  text.add("{@indent(margin + 4)}```\n")
+  if @closing is not none or not is_in_item {
+    text.add("{@indent(margin + (@closing else 0))}```\n")
+  }
+
+  opened
+}
+
+test "every entry is found, or else the first block that's left open is named" (
+  sections: Sections,
+) {
+  var text = "", first_open: Int? = none
+  for index, blocks in sections {
+    text.add("## 1.{index} - 2027-01-0{5 - index}\n")
+    for block in blocks {
+      opened = block.write(edit text)
+      if block.closing is none and block.markers.size > 0 { first_open = first_open else opened }
+    }
+  }
+
+  for index in 0..sections.size {
+    version = "1.{index}"
+    if first_open is some(opened) {
+      expect release(version, text) fails TextRefusal.unclosed_fence(named) and named == opened
+    } else {
+      found = release(version, text)
+      expect found.decided_by == :entry(index, version)
+      expect found.seconds == 1_799_107_200 - 86_400 * index
+    }
+  }
+}
