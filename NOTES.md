@@ -14,10 +14,11 @@
 8. If my changelog has any entries, even if all are left out, my files' times never change my answer.
 9. My timestamp is never negative.
 10. If none of my entries is a day alone, the offset that I state never changes my answer.
-11. Reading my changelog never loses an entry, or gives one another's version or date. The limit is a Debian heading that's too damaged to recognize, which README.md describes.
+11. Reading my changelog never loses an entry, or gives one another's version or date. The limits are a heading that's too damaged to recognize or in another shape, and a block of code that's left open outside a list. README.md describes them.
 12. If my changelog's text isn't blank, my files' times never change my answer.
 13. If my release resolves with no old history named, it gets the same timestamp whichever version I name.
 14. Entries are only left out if I name a version that has an entry. Then its top entry and all below it are, unless the version that I'm building is among them. The record names the first, and if none is left out, my answer is the same as with no name.
+15. A block of code in a list's item never hides an entry that comes after the item.
 
 ## Other rules
 - An entry that's dated after its tag is refused, even by a second. A tag may be any amount later than its entry.
@@ -30,7 +31,6 @@
 - The last word of an RPM line isn't its version if it's part of the date, as the year is when there's no author.
 - `%changelog` only counts on a line of its own, in lower case and with no indent. If there are several, the first counts.
 - A Markdown link may be `(address)` or `[reference]`, directly after the version's bracket. A version whose bracket isn't closed counts as no version.
-- Fences follow CommonMark. One may be indented by up to three columns, have more than three backticks, and name a language. It's closed by a line of at least as many backticks and nothing else. One that starts a list's item has to be closed before the next line with no indent.
 - Fractions of a second are dropped before times are compared.
 - `23:59:60` and `24:00:00` are refused, as no such time.
 - Entries with the same date are in order.

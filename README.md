@@ -79,11 +79,19 @@ The result has the `seconds`, the entry, tag or file that it was `decided_by`, a
 | `:rpm` | Is a line that starts with `*`, after the `%changelog` line if there is one. It has a day or a Unix date, an author with or without an address, and perhaps a dash. Its last word is its version, if that starts with a digit. |
 | `:markdown` | Is a line `## VERSION - DATE` or `## VERSION (DATE)`, perhaps ending in `[YANKED]`. The version may be in square brackets, which a link may follow. |
 
-In Markdown, a heading is left out if its first word, without its link, has no digit, or if its date is `Unreleased` in any case. So `## Version 1.2 - 2027-01-05` is left out. So is what's between fences of three backticks, but `~~~` isn't a fence. Any other `## ` heading is an entry with no date.
+In Markdown, a heading is left out if its first word, without its link, has no digit, or if its date is `Unreleased` in any case. So `## Version 1.2 - 2027-01-05` is left out. So is what's between fences. Any other `## ` heading is an entry with no date.
 
 In Debian, a damaged heading starts an entry with no version if it has no indent, doesn't start with `#`, and has a digit and then `urgency=`. One that's damaged past that, as by an indent or by losing its `urgency=` too, is skipped as an entry's text. Its trailer is then an entry with no version. But if the entry above has no trailer, it takes that one's date, and if the skipped heading has no trailer, its entry is lost.
 
 An entry with no date is kept, and so is refused as unreadable. One with no version is kept too, and its date is checked. File times only decide if the text is blank.
+
+### Fences
+Fences of three or more backticks open and close as in CommonMark, where an indent counts from the text of the list's item, and a tab reaches the next multiple of four columns. So a block that's in no list and is left open runs to the next closing fence, and hides the entries on the way. These are the differences:
+- A block that's still open at the end of the text is refused. So is one that opens in a list's item, and isn't closed before the next line with no indent. A closing fence with no indent is too late.
+- A block in an item doesn't end at a line that has some indent but is left of the item's text, and a fence there closes it. CommonMark may then pair the later fences differently, so until the next `## ` heading, a block that holds a `## ` line is refused as never closed.
+- `~~~` isn't a fence, and HTML isn't recognized. Both are plain text, as is a heading's underline of `===` or `--`, so backticks between `~~~` lines or in HTML are still a fence.
+- Nothing after a quote's `>` is a fence or an item. A block there can't hide an entry.
+- A marker always starts an item, even an empty one or a `2.` in the middle of a paragraph, and a rule that follows a marker on its line isn't recognized. An empty item doesn't end at a blank line. In these cases, and after the plain text above, a block may count as in an item that CommonMark would have ended or never begun.
 
 ## Days alone
 State your project's offset, from -23:59 to +23:59, as `Offset { minutes_east: -510 }` or by `Offset.parse("-08:30")`, which returns `none` for anything that isn't such an offset. An entry's `2027-01-05`, `Tue Jan 05 2027` or `5 January 2027` then stands for that whole day at that offset. With no offset, it's refused.
@@ -125,7 +133,7 @@ In a program, pass `old_history_from: "1.1-1"` to `resolve_text` or `resolve`. T
 
 | Case | When |
 |-|-|
-| `:unclosed_fence(index)` | The Markdown fence on that line is never closed. |
+| `:unclosed_fence(index)` | The Markdown fence on that line is never closed, or isn't closed in time. |
 | `:no_entries` | The text isn't blank but has no entry, so it's probably in another format. |
 | `:no_version(index)` | The version isn't found, and that entry is the first with no version, so it may be the release's. |
 
@@ -151,7 +159,7 @@ demo/main.stet reads a changelog through the package, and real files' times. Its
     tmp/demo 1.2.0 demo/CHANGELOG.md --format markdown --offset +01:00
 
 ## What's proved
-These rules are about the entries that you make, or that are found in your text. Recognizing them in a text is only tested. An entry that's missed isn't checked at all, and if it's your release's, the tag may decide while the record says that there's no entry. REVIEWS.md shows Markdown in which that happens.
+These rules are about the entries that you make, or that are found in your text. Recognizing them in a text is only tested. An entry that's missed isn't checked at all, and if it's your release's, the tag may decide while the record says that there's no entry.
 
 For any answers that the lookups give, any offset and any name for old history, and with dates cut to whole seconds (proved.stet, and the claims beside the code):
 - The timestamp is never negative, and never later than the current time or the tag. Two builders whose clocks differ never get different timestamps or records.
@@ -171,6 +179,7 @@ For any answers that the lookups give, any offset and any name for old history, 
 For any text (proved_text.stet, and the claims in formats/):
 - If it isn't blank, the files' times never change the timestamp, the record or the refusal.
 - Each line that's recognized as an entry's heading gives one entry, in the text's order, unless it's before `%changelog` in RPM or between fences in Markdown. Recognizing a heading, reading its version and date, and telling where a fence opens and closes are only tested.
+- No entry is hidden by a block of code that opened in a list's item. Telling whether a block is in an item is only tested.
 - An RPM or Markdown entry is read from its own line alone. A Debian entry's date is the next trailer, unless another heading comes first. Any other trailer is an entry with no version.
 - If it resolves with no old history named, it gets the same timestamp with any name.
 - If the version isn't found and an entry that remains has none, there's no timestamp, and the first such entry is named unless the entries' dates have a fault.
@@ -195,7 +204,7 @@ The compiler checks that the lookups can't write, and that the package uses no p
 - The weekdays' names.
 - Telling an author after a Unix date from a second zone, or a word such as `PM`.
 - Telling an author after a day from a time or a zone.
-- The shapes of headings and fences, line endings and the byte order mark. tests/round_trip.tests writes changelogs in each format, with and without flaws, and reads them back.
+- The shapes of headings and fences, line endings and the byte order mark. tests/round_trip.tests writes changelogs in each format, with and without flaws, and reads them back. tests/fences.tests does the same with blocks of code in lists.
 - That blank text is never refused for its format, and reading and printing an `Offset`.
 - That with no offset a day alone is reported as `:missing_zone`, and any other line in none of the forms as `:unknown_form`. An abbreviation that isn't listed can't be told from an author's name there, or after a Unix date.
 - The wording of every message (tests/messages.tests).

@@ -2,22 +2,16 @@
 
 import ../changelog { Entry }
 import ../refusal { TextRefusal }
+import ./fences { Blocks, Fence }
 
 const spaces = ascii_set(" \t")
-const backtick = ascii_set("`")
 
-// What may come before an opening fence: an indent, or the marker of a list's item.
-const margin = ascii_set(" -+*.)0123456789")
-
-// The backticks that open a block of code, by where they start and how many there are.
-data Fence { column: Size, size: Size, starts_item: Bool }
+spec fn blocks_above(lines: [Str], at: Int) -> Blocks {
+  if 0 < at <= lines.size { blocks_above(lines, at - 1).after(lines[at - 1]) } else { Blocks() }
+}
 
 // The fence that's still open above the line at `at`.
-spec fn fence_above(lines: [Str], at: Int) -> Fence? {
-  if not (0 < at <= lines.size) { return none }
-  fence = fence_above(lines, at - 1) else return opening_fence(lines[at - 1])
-  if fence.is_closed_by(lines[at - 1]) { none } else { fence }
-}
+spec fn fence_above(lines: [Str], at: Int) -> Fence? { blocks_above(lines, at).fence }
 
 // The lines above the one at `at` that aren't between fences.
 spec fn unfenced(lines: [Str], at: Int) -> [Str] {
@@ -51,52 +45,41 @@ pub fn markdown_entries(lines: [Str]) -> List<Entry> fails TextRefusal {
       not (fence_above(lines, at) is some(fence) and fence.is_cut_off_by(line))
     })
 
+  // No entry is hidden by a block that opened in a list's item.
+  claim if succeeds {
+    every at, line in lines {
+      if markdown_entry(line) is not none and fence_above(lines, at) is some(fence) {
+        fence.margin == 0
+      }
+    }
+  }
+
   // The refusal names the line that opens the fence, which no later line closes in time.
   claim if fails {
     fails :unclosed_fence(opened) and is_left_open(lines, opened)
   }
 
-  var entries = List<Entry>(), open: Fence? = none, opened_at: Size = 0
+  var entries = List<Entry>(), blocks = Blocks(), opened_at: Size = 0
   for index, line in lines {
-    invariant open == fence_above(lines, index)
-    invariant open is none or lasts(lines, opened_at, index)
+    invariant identical(blocks, blocks_above(lines, index))
+    invariant blocks.fence is none or lasts(lines, opened_at, index)
     invariant entries == unfenced(lines, index).filter_map(markdown_entry)
     invariant every at in 0..index {
       not (fence_above(lines, at) is some(fence) and fence.is_cut_off_by(lines[at]))
     }
 
-    if open is some(fence) {
+    if blocks.fence is some(fence) {
       if fence.is_cut_off_by(line) { break }
-      if fence.is_closed_by(line) { open = none }
-    } else if markdown_entry(line) is some(entry) {
-      entries.push(entry)
     } else {
-      open = opening_fence(line)
+      if markdown_entry(line) is some(entry) { entries.push(entry) }
       opened_at = index
     }
+
+    blocks = blocks.after(line)
   }
 
-  if open is not none { fail TextRefusal.unclosed_fence(opened_at) }
+  if blocks.fence is not none { fail TextRefusal.unclosed_fence(opened_at) }
   entries
-}
-
-// Fences are told from other backticks as CommonMark does it. To take one for the other would hide
-// every entry up to the next fence.
-fn opening_fence(line: [u8]) -> Fence? {
-  column = line.skip(0, margin)
-  end = line.skip(column, backtick)
-  if column > 3 or end - column < 3 or line[end..].has('`') { return none }
-  Fence { column, size: end - column, starts_item: line.skip(0, spaces) < column }
-}
-
-fn Fence.is_closed_by(self, line: [u8]) -> Bool {
-  marks = line.trim()
-  line.skip(0, spaces) <= @column + 3 and marks.size >= @size and marks.all(c => c == '`')
-}
-
-// A list's item ends at a line with no indent, so a fence that starts one has to be closed by then.
-fn Fence.is_cut_off_by(self, line: [u8]) -> Bool {
-  @starts_item and line.first() is some(c) and not c.is_space()
 }
 
 // Returns none if the line isn't a heading, or is one that's left out.

@@ -38,6 +38,23 @@ test "a block that's properly closed hides no entry" {
     and dated.seconds == 2_929_651_200
 }
 
+test "a block in an item has to be closed before any line with no indent" {
+  text = "{top}- Build with:\n  ```sh\n{each("make\n  ```", "```")}\n{older}"
+  expect release("1.1", text) fails TextRefusal.unclosed_fence(2)
+}
+
+test "a block in an item may have lines that are left of the item's text" {
+  after = each("", "```sh\nmake\n```\n", "## Notes\n```md\n## 9.9 - 2062-01-01\n```\n")
+  text = "{top}1. Build with:\n   ```sh\n  make\n{each("  ", "   ")}```\n{after}{older}"
+  expect release("1.1", text).seconds == 1_793_577_600
+}
+
+// CommonMark ends the item's block with the item, and takes the last two fences for a block.
+test "such a block doesn't hide an entry by leaving a fence over" {
+  text = "{top}1. Build with:\n   ```sh\n  ```\n{each("", "  ")}```\n{older}"
+  expect release("1.1", text) fails TextRefusal.unclosed_fence(4)
+}
+
 table Marker | written: Str {
   dash       | "- "
   star       | "* "
