@@ -1,0 +1,87 @@
+// Versions that a line of the changelog names, though it isn't read as their entry.
+
+import sourcedate { Format }
+import ./helpers { release }
+
+const tag = "2027-01-06T00:00:00Z"
+
+fn message(
+  version: Str,
+  text: Str,
+  format: Format,
+  tag_date: Text? = tag,
+  from: Str? = none,
+) -> Text {
+  "{release(version, text, format, tag_date, from)}" catch refusal { "{refusal}" }
+}
+
+fn named_on(line: Int) -> Text {
+  "line {line} of the changelog names this version, but isn't read as its entry"
+}
+
+const minor = "# [1.2.0](https://example.org/1.2.0) (2026-11-02)"
+
+const generated = """
+  # Changelog
+  ## 1.3.0 (unreleased)
+  ## [1.2.1](https://example.org/1.2.1) (2027-01-05)
+  # [1.2.0](https://example.org/1.2.0) (2026-11-02)
+  ## 1.1.1 - 2026-06-01
+  """
+
+test "a version whose heading isn't read is refused, with or without a tag or old history" {
+  start = each("### 1.2.0", "## Version 1.2.0", "## **1.2.0**", " ## 1.2.0", "\u{feff}## 1.2.0")
+  text = generated.replace(minor, each(minor, "{start} - 2026-11-02"))
+  expect message("1.2.0", text, :markdown, each(none, some(tag)), each(none, some("1.2.1")))
+    == named_on(4)
+}
+
+test "a version that has an entry, or that no line names, isn't refused" {
+  found = release("1.2.1", generated)
+  expect found.seconds == 1_799_107_200 and found.decided_by == :entry(0, "1.2.1")
+
+  tagged = release(each("1.3.0", "1.2", "v1.2.0", ""), generated)
+  expect tagged.seconds == 1_799_193_600 and tagged.decided_by == :tag
+}
+
+const rpm = """
+  * Tue Jan 05 2027 Ann Lee <ann@example.org> - 1.2-1
+  - Fix a crash
+  * Mon Nov 02 2026 Ann Lee <ann@example.org> - 1.1-1
+  """
+
+test "an RPM version is refused if a number follows it, or it's above %changelog" {
+  expect message("1.1-1", rpm + " (bug 1234)", :rpm) == named_on(3)
+  expect release("1.2-1", rpm + " (bug 1234)", :rpm).seconds == 1_799_107_200
+  expect message("1.2-1", rpm.replace("- Fix a crash", "%changelog"), :rpm) == named_on(1)
+}
+
+test "a version whose heading is between fences is refused" {
+  text = """
+    ## [1.2] - 2027-01-05
+    ```sh
+    make
+    ## [1.1] - 2026-11-02
+    ```sh
+    make test
+    ```
+    ## [1.0] - 2026-06-01
+    """
+
+  expect message("1.1", text, :markdown) == named_on(4)
+}
+
+test "that refusal comes after one for an entry with no version, and before the tag is read" {
+  expect message("1.1-1", rpm + " (rebuild)", :rpm)
+    == "changelog entry 2 has no version, and may be this release's"
+  expect message("1.2.0", generated.replace("2027-01-05", "2062-11-02"), :markdown)
+    == "changelog entry 1 (1.2.1) at 2929651200 is in the future"
+  expect message("1.2.0", minor, :markdown)
+    == "the changelog isn't blank, but has no entry in this format"
+  expect message("1.2.0", generated, :markdown, "soon") == named_on(4)
+}
+
+test "an entry with no version that's left out as old history may still name the version" {
+  text = "{rpm}\n* Mon Jun 01 2026 Ann Lee - 1.0-1 (rebuild)"
+  expect message("1.0-1", text, :rpm, from: "1.1-1") == named_on(4)
+}
