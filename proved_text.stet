@@ -4,6 +4,7 @@ must be proved
 
 import ./changelog { check_dates }
 import ./dates/lines { find_day }
+import ./formats/naming { names_version }
 import ./formats/text { as_name, read_entries }
 import ./old_history { count_remaining }
 import ./proved { copies_agree, is_safe, offsets_agree, resolve_answers }
@@ -219,5 +220,25 @@ pub proof fn text_is_safe(
           record.decided_by is :entry(index, _) and index == i
         }
       }
+  }
+}
+
+// The tag never decides for a version that a line names.
+pub proof fn text_named_is_not_tagged(
+  version: Str,
+  now: Moment,
+  changelog: Str,
+  format: Format,
+  offset: Offset?,
+  from: Str?,
+  tag: Text?,
+  files: [FileTime],
+) {
+  require any line in changelog.lines() { names_version(line, version, format) }
+
+  claim if resolve_text_answers(
+    version, now, changelog, format, offset, from, tag, files,
+  ) returns record {
+    record.decided_by is not :tag
   }
 }
