@@ -19,11 +19,12 @@
 13. If my release resolves with no old history named, it gets the same timestamp whichever version I name.
 14. Entries are only left out if I name a version that has an entry. Then its top entry and all below it are, unless the version that I'm building is among them. The record names the first, and if none is left out, my answer is the same as with no name.
 15. A block of code in a list's item never hides an entry that comes after the item.
+16. The tag never decides for a version that a line of my changelog's text names.
 
 ## Other rules
 - An entry that's dated after its tag is refused, even by a second. A tag may be any amount later than its entry.
 - One unreadable or misplaced date among the entries that remain blocks every version, and so does a future date anywhere in the changelog.
-- An entry with no version in a text doesn't block a release once it's left out, though it might have been that release's. The tag then decides.
+- An entry with no version in a text doesn't block a release once it's left out, though it might have been that release's. The tag then decides, unless a line names the version.
 - If every entry is left out and there's no tag, the refusal still names the changelog's top entry.
 - A refusal doesn't say whether entries were left out.
 - An entry that the caller makes may have an empty version, which is matched like any other. An entry with no version in a text never matches, as the release's version or as the start of old history.

@@ -93,6 +93,18 @@ Fences of three or more backticks open and close as in CommonMark, where an inde
 - Nothing after a quote's `>` is a fence or an item. A block there can't hide an entry.
 - A marker always starts an item, even an empty one or a `2.` in the middle of a paragraph, and a rule that follows a marker on its line isn't recognized. An empty item doesn't end at a blank line. In these cases, and after the plain text above, a block may count as in an item that CommonMark would have ended or never begun.
 
+### A heading that isn't read
+If your version has no entry but a line names it, the release is refused, with or without a tag. So a heading in another shape, such as `# 1.2.0` or `## Version 1.2.0`, doesn't leave the timestamp to the tag.
+- A line names your version if it starts with `#` in Markdown or `*` in RPM, after any spaces, tabs or byte order marks, and has the version as one of its words. No line does in Debian.
+- Words are parted by spaces, tabs, stars, and round or square brackets.
+- A line with the word `Unreleased`, in any case, names no version.
+- The line counts wherever it is, even between fences, above `%changelog` or in old history.
+
+The rule has limits:
+- Words are matched exactly, so `v1.2`, `1.2:`, `_1.2_` and `##1.2` don't name 1.2, and nor does `1.2 - 1` name 1.2-1. A no-break space doesn't part words. A heading that's only underlined, or is in a quote or in HTML tags, has no `#` at its start. In all these cases the tag still decides.
+- It only looks for the version that you're building. Another version's unread heading isn't checked for its order or for being in the future.
+- The line needn't be a heading. `### Upgrading to 1.2`, or `# needs 1.2` in a block of code, refuses 1.2 until it has an entry.
+
 ## Days alone
 State your project's offset, from -23:59 to +23:59, as `Offset { minutes_east: -510 }` or by `Offset.parse("-08:30")`, which returns `none` for anything that isn't such an offset. An entry's `2027-01-05`, `Tue Jan 05 2027` or `5 January 2027` then stands for that whole day at that offset. With no offset, it's refused.
 - If it decides, the timestamp is the day's first second. That second also says whether it's in the future, later than its tag or before 1970, and is the one that a refusal gives.
@@ -111,7 +123,7 @@ One slip in an old entry would block every later release. In demo/misdated, 1.1-
 
 In a program, pass `old_history_from: "1.1-1"` to `resolve_text` or `resolve`. That version's top entry and all below it are left out, and the release resolves from what remains.
 - The name is matched exactly, as the release's version is. Nothing is left out if it has no entry, or if the version that you're building has an entry in the old history.
-- An entry that's left out may be out of order, have a date that can't be read, or have no version.
+- An entry that's left out may be out of order, have a date that can't be read, or have no version. A line there that names your version still counts.
 - A date in the future is still refused in old history, if it can be read. So is a fence that's never closed.
 - File times don't decide, even if every entry is left out.
 
@@ -129,13 +141,14 @@ In a program, pass `old_history_from: "1.1-1"` to `resolve_text` or `resolve`. T
 | `:no_source` | There are no entries, no tag and no files. |
 | `:before_1970(dated)` | The entry, tag or file that would decide is before 1970-01-01T00:00:00Z. Zero is a good timestamp, and a date that doesn't decide may be earlier. |
 
-`resolve_text` may also fail with a `TextRefusal`, even if there's a tag. The first two come before every `Refusal`, and the last takes the place of the check of the version's entry. Indexes count from 0.
+`resolve_text` may also fail with a `TextRefusal`, even if there's a tag. The first two come before every `Refusal`, and the last two, in this order, take the place of the check of the version's entry. Indexes count from 0.
 
 | Case | When |
 |-|-|
 | `:unclosed_fence(index)` | The Markdown fence on that line is never closed, or isn't closed in time. |
 | `:no_entries` | The text isn't blank but has no entry, so it's probably in another format. |
 | `:no_version(index)` | The version isn't found, and that entry is the first with no version, so it may be the release's. |
+| `:unread_entry(index)` | The version has no entry, and that line is the first that names it. |
 
 ## Date lines
 | Form | Examples |
@@ -159,7 +172,7 @@ demo/main.stet reads a changelog through the package, and real files' times. Its
     tmp/demo 1.2.0 demo/CHANGELOG.md --format markdown --offset +01:00
 
 ## What's proved
-These rules are about the entries that you make, or that are found in your text. Recognizing them in a text is only tested. An entry that's missed isn't checked at all, and if it's your release's, the tag may decide while the record says that there's no entry.
+These rules are about the entries that you make, or that are found in your text. Recognizing them in a text is only tested. An entry that's missed isn't checked at all, and if it's your release's and no line names it, the tag may decide while the record says that there's no entry.
 
 For any answers that the lookups give, any offset and any name for old history, and with dates cut to whole seconds (proved.stet, and the claims beside the code):
 - The timestamp is never negative, and never later than the current time or the tag. Two builders whose clocks differ never get different timestamps or records.
@@ -183,7 +196,8 @@ For any text (proved_text.stet, and the claims in formats/):
 - An RPM or Markdown entry is read from its own line alone. A Debian entry's date is the next trailer, unless another heading comes first. Any other trailer is an entry with no version.
 - If it resolves with no old history named, it gets the same timestamp with any name.
 - If the version isn't found and an entry that remains has none, there's no timestamp, and the first such entry is named unless the entries' dates have a fault.
-- Unless it's refused for that, for an unclosed fence or for having no entries, a text gives just what `resolve` gives for its entries. The one difference is that an empty version or name matches no entry when old history is looked for.
+- The tag never decides for a version that a line names. If that version has no entry there's no timestamp, and the first such line is given unless an earlier refusal applies. Telling whether a line names a version is only tested.
+- Unless it's refused for one of those two reasons, for an unclosed fence or for having no entries, a text gives just what `resolve` gives for its entries. The one difference is that an empty version or name matches no entry when old history is looked for.
 
 For lookups that ask the outside world, and so may fail or answer differently each time (proved_lookups.stet):
 - Each is asked at most once, and the files only if there are no entries and no tag. For `resolve_text`, the text has to be blank.
@@ -205,6 +219,7 @@ The compiler checks that the lookups can't write, and that the package uses no p
 - Telling an author after a Unix date from a second zone, or a word such as `PM`.
 - Telling an author after a day from a time or a zone.
 - The shapes of headings and fences, line endings and the byte order mark. tests/round_trip.tests writes changelogs in each format, with and without flaws, and reads them back. tests/fences.tests does the same with blocks of code in lists.
+- Which lines name a version.
 - That blank text is never refused for its format, and reading and printing an `Offset`.
 - That with no offset a day alone is reported as `:missing_zone`, and any other line in none of the forms as `:unknown_form`. An abbreviation that isn't listed can't be told from an author's name there, or after a Unix date.
 - The wording of every message (tests/messages.tests).

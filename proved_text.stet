@@ -23,6 +23,12 @@ spec fn may_be_unversioned(entries: [Entry], version: Str) -> Bool {
     and every entry in entries { entry.version.is_empty() or entry.version != version }
 }
 
+// Whether the version has no entry, though a line names it.
+spec fn is_unread(entries: [Entry], version: Str, changelog: Str, format: Format) -> Bool {
+  (every entry in entries { entry.version != version })
+    and any line in changelog.lines() { names_version(line, version, format) }
+}
+
 pub fn resolve_text_answers(
   version: Str,
   now: Moment,
@@ -52,10 +58,28 @@ pub fn resolve_text_answers(
     }
   }
 
+  // Nor for a line that names it, wherever that is.
+  claim if read_entries(changelog, format) returns entries {
+    kept = kept_in(entries, version, from)
+    lines = changelog.lines()
+    if not may_be_unversioned(entries[..kept], version)
+        and is_unread(entries, version, changelog, format) {
+      if check_dates(entries, kept, now, offset) fails expected {
+        fails Refusal(refusal) and refusal == expected
+      } else {
+        fails TextRefusal.unread_entry(index)
+          and index < lines.size
+          and names_version(lines[index], version, format)
+          and every above in 0..index { not names_version(lines[above], version, format) }
+      }
+    }
+  }
+
   // Otherwise the outcome is that of its entries, so all the rules in proved.stet hold here too.
   claim if read_entries(changelog, format) returns entries {
     kept = kept_in(entries, version, from)
     if not may_be_unversioned(entries[..kept], version)
+        and not is_unread(entries, version, changelog, format)
         and resolve_answers(version, now, entries, kept, offset, tag, files) returns expected {
       succeeds and result == expected
     }
@@ -64,6 +88,7 @@ pub fn resolve_text_answers(
   claim if read_entries(changelog, format) returns entries {
     kept = kept_in(entries, version, from)
     if not may_be_unversioned(entries[..kept], version)
+        and not is_unread(entries, version, changelog, format)
         and resolve_answers(version, now, entries, kept, offset, tag, files) fails expected {
       fails Refusal(refusal) and refusal == expected
     }

@@ -33,6 +33,8 @@ pub type TextRefusal =
   | no_entries
   // The version isn't found, and the entry at this index has none, so it may be the release's.
   | no_version(Size)
+  // The version has no entry, but the line with this index names it, and so may be its heading.
+  | unread_entry(Size)
 
 Origin is Shown {
   fn text(self) -> Text {
@@ -70,6 +72,8 @@ TextRefusal is Shown {
       :unclosed_fence(index) => "the fence on line {index + 1} of the changelog is never closed"
       :no_entries => "the changelog isn't blank, but has no entry in this format"
       :no_version(index) => "changelog entry {index + 1} has no version, and may be this release's"
+      :unread_entry(index) =>
+        "line {index + 1} of the changelog names this version, but isn't read as its entry"
     }
   }
 }

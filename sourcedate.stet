@@ -12,6 +12,7 @@ import ./dates/lines { find_day }
 import ./dates/offset as offsets
 import ./dates/problem
 import ./file_times { newest_file }
+import ./formats/naming { find_unread }
 import ./formats/text as texts { as_name, find_unversioned, read_entries }
 import ./old_history { count_remaining }
 import ./refusal
@@ -78,6 +79,11 @@ pub fn resolve_text<E>(
     // A fault in the dates blocks every version, so it's reported first.
     _ = check_dates(listed, kept, now, offset)
     fail TextRefusal.no_version(index)
+  }
+
+  if find_unread(listed, version, text, format) is some(index) {
+    _ = check_dates(listed, kept, now, offset)
+    fail TextRefusal.unread_entry(index)
   }
 
   resolve_listed(version, now, listed, kept, tag_date, files, offset)

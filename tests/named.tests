@@ -85,3 +85,8 @@ test "an entry with no version that's left out as old history may still name the
   text = "{rpm}\n* Mon Jun 01 2026 Ann Lee - 1.0-1 (rebuild)"
   expect message("1.0-1", text, :rpm, from: "1.1-1") == named_on(4)
 }
+
+test "the first line that names the version is given" {
+  expect message("1.2.0", "# Up to 1.2.0\n{generated}", :markdown) == named_on(1)
+  expect release("1.2.1", "# Up to 1.2.1\n{generated}").seconds == 1_799_107_200
+}

@@ -144,9 +144,8 @@ test "a Markdown changelog's entries may be days or times" {
     )
   }
 
-  expect resolve(each("1.3.0", "9.9"), text, :markdown, "+01:00") fails Refusal.unlisted_version(
-    _, _,
-  )
+  expect resolve("1.3.0", text, :markdown, "+01:00") fails Refusal.unlisted_version(_, _)
+  expect resolve("9.9", text, :markdown, "+01:00") fails TextRefusal.unread_entry(6)
 }
 
 test "a day is later than its tag if its first second is" {
