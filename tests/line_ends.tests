@@ -1,7 +1,7 @@
 // Changelogs whose lines end in LF, CRLF or CR.
 
-import sourcedate { TextRefusal }
-import ./helpers { release }
+import sourcedate { Format, TextRefusal }
+import ./helpers { message, release }
 
 test "each RPM entry has its own date if lines end in a lone CR" {
   text = "* Tue Jan 05 2027 Ann Lee <ann@example.org> - 1.2-1\r- Fix a crash\r"
@@ -16,4 +16,44 @@ test "a lone CR counts in the number of a fence's line" {
     + "- Test with:\r  ```sh\r  make test\r  ```\r## [1.0] - 2026-06-01\r"
 
   expect release(each("1.1", "1.0"), text) fails TextRefusal.unclosed_fence(2)
+}
+
+table Ending | written: Str {
+  lf         | "\n"
+  crlf       | "\r\n"
+  cr         | "\r"
+}
+
+// Lines that mean something in one format or another.
+table Line       | written: Str {
+  blank          | ""
+  text           | "- Fix a crash"
+  fence          | "```"
+  item_fence     | "  ```"
+  unread_heading | "# 1.1"
+  markdown_newer | "## 1.2 - 2027-01-05"
+  markdown_older | "## 1.1 - 2026-11-02"
+  rpm_start      | "%changelog"
+  rpm_newer      | "* Tue Jan 05 2027 Ann - 1.2"
+  rpm_older      | "* Mon Nov 02 2026 Ann - 1.1"
+  debian_newer   | "tern (1.2) unstable; urgency=low"
+  debian_older   | "tern (1.1) unstable; urgency=low"
+  trailer        | " -- Ann <ann@example.org>  Mon, 02 Nov 2026 09:30:00 +0100"
+}
+
+test "any mix of line endings gives the same answer as LF" (lines: [(Line, Ending)]) {
+  var plain = "", mixed = ""
+  for (line, ending) in lines {
+    plain.add(line.written + "\n")
+
+    // A CR and then an LF would be one ending, and not two.
+    would_join = mixed.ends_with("\r") and line is :blank and ending is :lf
+    mixed.add(line.written + if would_join { "\r\n" } else { ending.written })
+  }
+
+  for format in Format.all {
+    for version in ["1.1", "1.2"] {
+      expect message(version, mixed, format) == message(version, plain, format)
+    }
+  }
 }

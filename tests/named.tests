@@ -1,19 +1,6 @@
 // Versions that a line of the changelog names, though it isn't read as their entry.
 
-import sourcedate { Format }
-import ./helpers { release }
-
-const tag = "2027-01-06T00:00:00Z"
-
-fn message(
-  version: Str,
-  text: Str,
-  format: Format,
-  tag_date: Text? = tag,
-  from: Str? = none,
-) -> Text {
-  "{release(version, text, format, tag_date, from)}" catch refusal { "{refusal}" }
-}
+import ./helpers { message, release, usual_tag }
 
 fn named_on(line: Int) -> Text {
   "line {line} of the changelog names this version, but isn't read as its entry"
@@ -32,7 +19,7 @@ const generated = """
 test "a version whose heading isn't read is refused, with or without a tag or old history" {
   start = each("### 1.2.0", "## Version 1.2.0", "## **1.2.0**", " ## 1.2.0", "\u{feff}## 1.2.0")
   text = generated.replace(minor, each(minor, "{start} - 2026-11-02"))
-  expect message("1.2.0", text, :markdown, each(none, some(tag)), each(none, some("1.2.1")))
+  expect message("1.2.0", text, :markdown, each(none, some(usual_tag)), each(none, some("1.2.1")))
     == named_on(4)
 }
 
