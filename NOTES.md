@@ -20,6 +20,7 @@
 14. Entries are only left out if I name a version that has an entry. Then its top entry and all below it are, unless the version that I'm building is among them. The record names the first, and if none is left out, my answer is the same as with no name.
 15. A block of code in a list's item never hides an entry that comes after the item.
 16. The tag never decides for a version that a line of my changelog's text names.
+17. My answer is the same whether my lines end in LF, CRLF or CR.
 
 ## Other rules
 - An entry that's dated after its tag is refused, even by a second. A tag may be any amount later than its entry.

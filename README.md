@@ -71,7 +71,7 @@ Each is a `readonly fn`, so it may read files but can't change them. Nor can it 
 The result has the `seconds`, the entry, tag or file that it was `decided_by`, and a `set_aside` list that says what became of the other two sources. If a day alone decided, `day_alone_at` is the offset, and otherwise it's `none`. If old history was left out, `old_history_from` is its first entry. It prints as one line, for a build's log. Give it to `Log.line`, which escapes any line break in a version or a path.
 
 ## A changelog's text
-`resolve_text` takes the entries in the text's order. Lines may end in CRLF, and a leading byte order mark is ignored. Only these shapes of heading are read:
+`resolve_text` takes the entries in the text's order. Lines may end in LF, CRLF or a lone CR, in any mix, and a leading byte order mark is ignored. Only these shapes of heading are read:
 
 | Format | An entry |
 |-|-|
@@ -218,7 +218,7 @@ The compiler checks that the lookups can't write, and that the package uses no p
 - The weekdays' names.
 - Telling an author after a Unix date from a second zone, or a word such as `PM`.
 - Telling an author after a day from a time or a zone.
-- The shapes of headings and fences, line endings and the byte order mark. tests/round_trip.tests writes changelogs in each format, with and without flaws, and reads them back. tests/fences.tests does the same with blocks of code in lists.
+- The shapes of headings and fences, line endings and the byte order mark. tests/round_trip.tests writes changelogs in each format, with and without flaws, and reads them back. tests/fences.tests does the same with blocks of code in lists, and tests/line_ends.tests compares the answers for LF, CRLF and CR.
 - Which lines name a version.
 - That blank text is never refused for its format, and reading and printing an `Offset`.
 - That with no offset a day alone is reported as `:missing_zone`, and any other line in none of the forms as `:unknown_form`. An abbreviation that isn't listed can't be told from an author's name there, or after a Unix date.

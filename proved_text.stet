@@ -5,7 +5,7 @@ must be proved
 import ./changelog { check_dates }
 import ./dates/lines { find_day }
 import ./formats/naming { names_version }
-import ./formats/text { as_name, read_entries }
+import ./formats/text { as_name, read_entries, split_lines }
 import ./old_history { count_remaining }
 import ./proved { copies_agree, is_safe, offsets_agree, resolve_answers }
 import ./sourcedate {
@@ -26,7 +26,7 @@ spec fn may_be_unversioned(entries: [Entry], version: Str) -> Bool {
 // Whether the version has no entry, though a line names it.
 spec fn is_unread(entries: [Entry], version: Str, changelog: Str, format: Format) -> Bool {
   (every entry in entries { entry.version != version })
-    and any line in changelog.lines() { names_version(line, version, format) }
+    and any line in split_lines(changelog) { names_version(line, version, format) }
 }
 
 pub fn resolve_text_answers(
@@ -61,7 +61,7 @@ pub fn resolve_text_answers(
   // Nor for a line that names it, wherever that is.
   claim if read_entries(changelog, format) returns entries {
     kept = kept_in(entries, version, from)
-    lines = changelog.lines()
+    lines = split_lines(changelog)
     if not may_be_unversioned(entries[..kept], version)
         and is_unread(entries, version, changelog, format) {
       if check_dates(entries, kept, now, offset) fails expected {
@@ -259,7 +259,7 @@ pub proof fn text_named_is_not_tagged(
   tag: Text?,
   files: [FileTime],
 ) {
-  require any line in changelog.lines() { names_version(line, version, format) }
+  require any line in split_lines(changelog) { names_version(line, version, format) }
 
   claim if resolve_text_answers(
     version, now, changelog, format, offset, from, tag, files,

@@ -1,7 +1,7 @@
 // Finds a line that looks like a version's heading, but isn't read as its entry.
 
 import ../changelog { Entry }
-import ./text { Format }
+import ./text { Format, split_lines }
 
 const spaces = ascii_set(" \t")
 const word_breaks = ascii_set(" \t*()[]")
@@ -9,7 +9,7 @@ const word_breaks = ascii_set(" \t*()[]")
 // If the version has no entry, returns the index of the first line that names it.
 pub fn find_unread(entries: [Entry], version: Str, text: Str, format: Format) -> Size? {
   if entries.any(entry => entry.version == version) { return none }
-  text.lines().find_where(line => names_version(line, version, format))
+  split_lines(text).find_where(line => names_version(line, version, format))
 }
 
 pub fn names_version(line: Str, version: Str, format: Format) -> Bool {

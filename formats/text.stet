@@ -15,13 +15,13 @@ pub fn read_entries(text: Str, format: Format) -> List<Entry> fails TextRefusal 
   claim if fails :no_entries { not text.is_blank() }
   claim if succeeds {
     match format {
-      :debian => result == debian_entries(text.lines())
-      :rpm => result == rpm_entries(text.lines())
-      :markdown => markdown_entries(text.lines()) returns entries and result == entries
+      :debian => result == debian_entries(split_lines(text))
+      :rpm => result == rpm_entries(split_lines(text))
+      :markdown => markdown_entries(split_lines(text)) returns entries and result == entries
     }
   }
 
-  lines = text.lines()
+  lines = split_lines(text)
   entries = match format {
     :debian => debian_entries(lines)
     :rpm => rpm_entries(lines)
@@ -30,6 +30,13 @@ pub fn read_entries(text: Str, format: Format) -> List<Entry> fails TextRefusal 
 
   if entries.is_empty() and not text.is_blank() { fail TextRefusal.no_entries }
   entries
+}
+
+// A line ends in LF, CRLF or a lone CR. A byte order mark at the start is dropped.
+pub fn split_lines(text: Str) -> List<Str> {
+  lines = text.lines()
+  if not lines.any(line => line.has('\r')) { return lines }
+  lines.flat_map(line => line.split('\r').list())
 }
 
 // Returns none for an empty name, which mustn't match an entry that has no version.
