@@ -81,7 +81,7 @@ The result has the `seconds`, the entry, tag or file that it was `decided_by`, a
 
 In Markdown, a heading is left out if its first word, without its link, has no digit, or if its date is `Unreleased` in any case. So `## Version 1.2 - 2027-01-05` is left out. So is what's between fences. Any other `## ` heading is an entry with no date.
 
-In Debian, a damaged heading starts an entry with no version if it has no indent, doesn't start with `#`, and has a digit and then `urgency=`. One that's damaged past that, as by an indent or by losing its `urgency=` too, is skipped as an entry's text. Its trailer is then an entry with no version. But if the entry above has no trailer, it takes that one's date, and if the skipped heading has no trailer, its entry is lost.
+In Debian, a line that starts with `#` or `/*` is a comment, and never a heading. A damaged heading starts an entry with no version if it has no indent, and has a digit and then `urgency=`. One that's damaged past that, as by an indent, a comment's mark or losing its `urgency=` too, is skipped as an entry's text. Its trailer is then an entry with no version. But if the entry above has no trailer, it takes that one's date, and if the skipped heading has no trailer, its entry is lost.
 
 An entry with no date is kept, and so is refused as unreadable. One with no version is kept too, and its date is checked. File times only decide if the text is blank.
 
@@ -218,7 +218,7 @@ The compiler checks that the lookups can't write, and that the package uses no p
 - The weekdays' names.
 - Telling an author after a Unix date from a second zone, or a word such as `PM`.
 - Telling an author after a day from a time or a zone.
-- The shapes of headings and fences, line endings and the byte order mark. tests/round_trip.tests writes changelogs in each format, with and without flaws, and reads them back. tests/fences.tests does the same with blocks of code in lists, and tests/line_ends.tests compares the answers for LF, CRLF and CR.
+- The shapes of headings and fences, line endings and the byte order mark. tests/round_trip.tests writes changelogs in each format, with and without flaws, and reads them back. tests/fences.tests does the same with blocks of code in lists, tests/line_ends.tests compares the answers for LF, CRLF and CR, and tests/comments.tests puts comments in a Debian changelog.
 - Which lines name a version.
 - That blank text is never refused for its format, and reading and printing an `Offset`.
 - That with no offset a day alone is reported as `:missing_zone`, and any other line in none of the forms as `:unknown_form`. An abbreviation that isn't listed can't be told from an author's name there, or after a Unix date.

@@ -71,10 +71,12 @@ pub fn debian_entries(lines: [Str]) -> List<Entry> {
 
 // Returns an empty version for a heading that's damaged, and none for any other line.
 fn heading_version(line: Str) -> Str? {
-  if (try line.get(0)).is_space() { return none }
+  if (try line.get(0)).is_space() or is_comment(line) { return none }
   if readable_version(line) is some(version) { return version }
   if is_damaged_heading(line) { "" } else { none }
 }
+
+fn is_comment(line: Str) -> Bool { line.starts_with("#") or line.starts_with("/*") }
 
 fn readable_version(line: Str) -> Str? {
   (_, rest) = line.cut(' ')
@@ -85,5 +87,5 @@ fn readable_version(line: Str) -> Str? {
 // If such a line were skipped, an entry above it that has no trailer would get the next one's date.
 fn is_damaged_heading(line: Str) -> Bool {
   (before, urgency) = line.cut_text("urgency=")
-  urgency is not none and not line.starts_with("#") and before.bytes.any(c => c.is_digit())
+  urgency is not none and before.bytes.any(c => c.is_digit())
 }
