@@ -8,7 +8,7 @@ const word_breaks = ascii_set(" \t*()[]")
 
 // If the version has no entry, returns the index of the first line that names it.
 pub fn find_unread(entries: [Entry], version: Str, text: Str, format: Format) -> Size? {
-  if entries.any(entry => entry.version == version) { return none }
+  if format is :debian or entries.any(entry => entry.version == version) { return none }
   split_lines(text).find_where(line => names_version(line, version, format))
 }
 

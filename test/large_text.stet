@@ -27,6 +27,19 @@ fn main() -> u8 {
       sourcedate.resolve_text("{count}", now, text, format, () => none, () => [], offset, "500000")
     Console.print("{newest}")
     if newest.old_history_from != :entry(count - 500_000, "500000") { return 1 }
+
+    // Every line is searched for a version that has no entry.
+    tagged = sourcedate.resolve_text(
+      "0",
+      now,
+      text.replace("\n", "\r"),
+      format,
+      () => "{now}",
+      () => [],
+      offset,
+    )
+    Console.print("{tagged}")
+    if tagged.decided_by is not :tag { return 1 }
   }
 
   0
