@@ -1,11 +1,8 @@
 # Notes
 
-## Open questions
-- **Should a future date in old history still block a release?** It does, since rule 2 has no exception, and the ticket excuses only three other faults. So an old entry whose year was mistyped as 2062 blocks every version, even when it's left out. The alternative is to make that a fourth exception, which would also need a change to SPEC.md.
-
 ## Rules that must always hold
 1. My timestamp is never later than the current time that I supplied.
-2. A date in the future is refused. It's never clamped, and never passed over for another source. That holds in old history too.
+2. A date in the future is refused. It's never clamped, and never passed over for another source. That holds in old history too, if the date can be read.
 3. A date means just what it says. If its zone is missing or has several meanings, it's refused. The one exception is an entry that's a day alone, which is that whole day at the offset that I state, if I state one. An entry that's left out as old history doesn't block me if its date can't be read.
 4. If my changelog's dates contradict its order, I get the first contradiction and no timestamp. They only contradict it where it can't be true. Entries that are left out as old history don't count, but if those that remain contradict their order, I get no timestamp.
 5. My timestamp is the date of the source that the record names, and an entry that decides is my version's and isn't later than its tag.

@@ -101,7 +101,7 @@ If your version has no entry but a line names it, the release is refused, with o
 - The line counts wherever it is, even between fences, above `%changelog` or in old history.
 
 The rule has limits:
-- Words are matched exactly, so `v1.2`, `1.2:`, `_1.2_` and `##1.2` don't name 1.2, and nor does `1.2 - 1` name 1.2-1. A no-break space doesn't part words. A heading that's only underlined, or is in a quote or in HTML tags, has no `#` at its start. In all these cases the tag still decides.
+- Words are matched exactly, so `v1.2`, `1.2:`, `_1.2_` and `##1.2` don't name 1.2, and nor does `1.2 - 1` name 1.2-1. A no-break space doesn't part words. A heading that's only underlined, or is in a quote or in HTML tags, has no `#` at its start. In these cases the tag may still decide.
 - It only looks for the version that you're building. Another version's unread heading isn't checked for its order or for being in the future.
 - The line needn't be a heading. `### Upgrading to 1.2`, or `# needs 1.2` in a block of code, refuses 1.2 until it has an entry.
 
@@ -124,7 +124,7 @@ One slip in an old entry would block every later release. In demo/misdated, 1.1-
 In a program, pass `old_history_from: "1.1-1"` to `resolve_text` or `resolve`. That version's top entry and all below it are left out, and the release resolves from what remains.
 - The name is matched exactly, as the release's version is. Nothing is left out if it has no entry, or if the version that you're building has an entry in the old history.
 - An entry that's left out may be out of order, have a date that can't be read, or have no version. A line there that names your version still counts.
-- A date in the future is still refused in old history, if it can be read. So is a fence that's never closed.
+- A date in the future is still refused in old history, if it can be read. So is a fence that isn't closed in time.
 - File times don't decide, even if every entry is left out.
 
 ## Refusals
@@ -163,6 +163,12 @@ A date may come after Debian's ` -- Name <address>`, RPM's `*`, git's `Date:` or
 A zone is an offset (`+01`, `+0100`, `+01:00`) or an abbreviation with one meaning, such as `Z`, `UTC`, `GMT`, `CET` or `JST`. `EST`, `CST`, `PST`, `IST` and `BST` each have several, and dates/zones.stet has both lists. `HST`, `NZST`, `WEST` and `WET` once had other offsets, so they're ambiguous in a date before 1970. A day alone, such as `2027-01-07`, has no zone, and is refused unless it's an entry's and you state an offset.
 
 What follows a Unix date's year is skipped as its author, unless the first word is plainly a zone, `AM`, `PM` or `DST`. A second zone in other punctuation, such as `<+0100>`, `[ +0100 ]` or `EST.`, and `(PM)` are skipped too, so the line is read by its first zone.
+
+## Known limits
+- A Markdown heading on a line of its own in an HTML comment, or between `~~~` lines, is read as an entry. So a draft that's commented out can decide the timestamp.
+- An RPM version such as `1:17-1` is taken for a time unless it's the last word of a text's line and has nothing joined to it. In `[1:17-1]`, `-1:17-1` or `1:17-1 (rebuild)`, and in a date line that you make yourself, it makes the entry's date unreadable, which blocks every release.
+- A Markdown heading loses its date, and is refused as unreadable, if its `(address)` has a title with a `)` and then a space, or has a tab after it.
+- A misspelled day such as `5th January 2027` or `Mid January 2027` is refused for having no zone even if you state an offset, though the fault is its spelling.
 
 ## Demo
 demo/main.stet reads a changelog through the package, and real files' times. Its `--format` is `debian` unless you give `rpm` or `markdown`, and `--old-history-from` names where old history begins.
