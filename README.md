@@ -133,11 +133,11 @@ In a program, pass `old_history_from: "1.1-1"` to `resolve_text` or `resolve`. T
 | Case | When |
 |-|-|
 | `:unreadable(origin, problem)` | An entry's or the tag's date has a `:missing_zone`, an `:ambiguous_zone` or an `:unknown_zone`, or is in an `:unknown_form`, or there's `:no_such_date`. |
-| `:out_of_order(above, below)` | An entry is dated later than one above it. `below` is the first such entry, and `above` is the nearest that it contradicts. |
+| `:out_of_order(above, below)` | An entry is dated later than one above it, so entries may share a date. `below` is the first such entry, and `above` is the nearest that it contradicts. |
 | `:in_future(dated)` | Any entry, the tag, or the file that would decide is later than the current time. Of several entries, the top one is named. |
 | `:repeated_version(first, second)` | The version has more than one entry. |
-| `:later_than_tag(entry, tag)` | The version's entry is dated after its tag. |
-| `:unlisted_version(version, top)` | The changelog has entries, but none for the version, and there's no tag. `top` is its top entry. |
+| `:later_than_tag(entry, tag)` | The version's entry is dated after its tag, even by a second. A tag may be any amount later than its entry. |
+| `:unlisted_version(version, top)` | The changelog has entries, but none for the version, and there's no tag. `top` is its top entry, even if that's left out. |
 | `:no_source` | There are no entries, no tag and no files. |
 | `:before_1970(dated)` | The entry, tag or file that would decide is before 1970-01-01T00:00:00Z. Zero is a good timestamp, and a date that doesn't decide may be earlier. |
 
@@ -162,7 +162,7 @@ A date may come after Debian's ` -- Name <address>`, RPM's `*`, git's `Date:` or
 
 A zone is an offset (`+01`, `+0100`, `+01:00`) or an abbreviation with one meaning, such as `Z`, `UTC`, `GMT`, `CET` or `JST`. `EST`, `CST`, `PST`, `IST` and `BST` each have several, and dates/zones.stet has both lists. `HST`, `NZST`, `WEST` and `WET` once had other offsets, so they're ambiguous in a date before 1970. A day alone, such as `2027-01-07`, has no zone, and is refused unless it's an entry's and you state an offset.
 
-What follows a Unix date's year is skipped as its author, unless the first word is plainly a zone, `AM`, `PM` or `DST`. A second zone in other punctuation, such as `<+0100>`, `[ +0100 ]` or `EST.`, and `(PM)` are skipped too, so the line is read by its first zone.
+What follows a Unix date's year is skipped as its author, unless the first word is an offset, a listed abbreviation, `AM`, `PM` or `DST`. Then the line is refused, even if its two zones agree. An offset or an abbreviation counts in round or square brackets too, or before a comma. A second zone in other punctuation, such as `<+0100>`, `[ +0100 ]` or `EST.`, and `(PM)` are skipped too, so the line is read by its first zone.
 
 ## Known limits
 - A Markdown heading on a line of its own in an HTML comment, or between `~~~` lines, is read as an entry. So a draft that's commented out can decide the timestamp.
