@@ -1,6 +1,7 @@
 import time
 import tzdata
 import zone
+import ../helpers { paris }
 
 test "a date is found after each kind of label" {
   line = each(
@@ -196,8 +197,6 @@ test "a damaged timestamp that's accepted means what std says it does" {
   seconds = read_line(line) catch _ { return }
   expect time.parse(line)?.seconds() == seconds
 }
-
-const paris = Offset { minutes_east: 60 }
 
 test "a day alone is that whole day at the stated offset" {
   line = each(

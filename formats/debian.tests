@@ -1,36 +1,37 @@
-const sample: Str = embed "../demo/changelog"
+import ../helpers { debian_sample }
 
 fn entries_in(text: Str) -> List<Entry> { debian_entries(text.lines()) }
 
 test "each heading is paired with its trailer" {
-  [newer, older] = entries_in(sample) else panic("the sample has two entries")
+  [newer, older] = entries_in(debian_sample) else panic("the sample has two entries")
   expect newer.version == "1.1-1" and newer.date_line.ends_with("02 Nov 2026 09:30:00 +0100")
   expect older.version == "1.0-1" and older.date_line.ends_with("01 Jun 2026 14:00:00 +0200")
 }
 
 test "an entry with no trailer doesn't take the next one's date" {
-  entries = entries_in("tern (1.2-1) UNRELEASED; urgency=low\n\n{sample}")
+  entries = entries_in("tern (1.2-1) UNRELEASED; urgency=low\n\n{debian_sample}")
   expect entries.size == 3 and entries[0] == Entry { version: "1.2-1", date_line: "" }
 }
 
 test "a trailer with no heading doesn't replace the date above it" {
-  entries = entries_in(sample.replace("tern (1.0-1)", "tern 1.0-1"))
-  expect entries.size == 2 and entries[0] == entries_in(sample)[0]
+  entries = entries_in(debian_sample.replace("tern (1.0-1)", "tern 1.0-1"))
+  expect entries.size == 2 and entries[0] == entries_in(debian_sample)[0]
 }
 
 test "an indented line isn't a heading" {
-  entries = entries_in(sample.replace("  * Initial release.", "\tcall (twice) at exit;"))
-  expect entries == entries_in(sample)
+  entries = entries_in(debian_sample.replace("  * Initial release.", "\tcall (twice) at exit;"))
+  expect entries == entries_in(debian_sample)
 }
 
 test "an entry with no trailer doesn't take the date of one whose heading is damaged" {
-  damaged = sample.replace("(1.1-1) unstable;", each("1.1-1 unstable;", "(1.1-1) unstable"))
+  damaged = debian_sample.replace("(1.1-1) unstable;", each("1.1-1 unstable;", "(1.1-1) unstable"))
   entries = entries_in("tern (1.2-1) UNRELEASED; urgency=low\n\n{damaged}")
   expect entries.size == 3 and entries[0] == Entry { version: "1.2-1", date_line: "" }
-  expect entries[1] == Entry { ..entries_in(sample)[0], version: "" }
+  expect entries[1] == Entry { ..entries_in(debian_sample)[0], version: "" }
 }
 
 test "other lines with no indent are skipped" {
   line = each("Old Changelog:", "Set urgency=high for 1.0", "# tern 0.9 unstable; urgency=low")
-  expect entries_in(sample.replace("  * Initial release.", line)) == entries_in(sample)
+  expect entries_in(debian_sample.replace("  * Initial release.", line))
+    == entries_in(debian_sample)
 }

@@ -1,7 +1,5 @@
 import ../dates/lines { read_line, read_span }
-import ../dates/offset { Offset }
-
-const utc = Offset { minutes_east: 0 }
+import ../helpers { utc }
 
 fn only_entry(line: Str) -> Entry { rpm_entry(line) else panic("the line has a star") }
 

@@ -1,13 +1,11 @@
 // Entries that are days alone, in a project that states its offset.
 
-import sourcedate { Dated, Entry, Offset, Resolution }
-
-const now = Moment.from_seconds(1_799_310_600)  // 2027-01-07T08:30:00Z
+import sourcedate { DateProblem, Dated, Entry, Offset, Resolution }
+import ../helpers { entry, paris, utc, with_entries, yesterday }
 
 // The entries' versions are 1, 2 and so on, from the top.
-fn resolve_at(offset: Str, version: Str, dates: [Str], tag: Text? = none) -> Resolution {
-  entries = List.filled_by(dates.size, i => Entry { version: "{i + 1}", date_line: dates[i] })
-  sourcedate.resolve(version, now, () => copy entries, () => tag, () => [], Offset.parse(offset))
+fn numbered(dates: [Str]) -> List<Entry> {
+  List.filled_by(dates.size, i => entry("{i + 1}", dates[i]))
 }
 
 fn entry_at(index: u8, seconds: Int) -> Dated {
@@ -16,54 +14,62 @@ fn entry_at(index: u8, seconds: Int) -> Dated {
 
 test "the record gives the offset only if a day alone decided" {
   dates = ["2027-01-05", "2026-06-01T12:00:00Z"]
-  expect resolve_at("+01:00", "1", dates) == Resolution {
+  expect with_entries("1", numbered(dates), offset: paris) == Resolution {
     seconds: 1_799_103_600,
     decided_by: :entry(0, "1"),
     set_aside: [:no_tag, :files_not_needed],
     day_alone_at: Offset { minutes_east: 60 },
   }
 
-  expect resolve_at("+01:00", "2", dates).day_alone_at is none
-  expect resolve_at("+01:00", "3", dates, "2027-01-06T00:00:00Z").day_alone_at is none
+  expect with_entries("2", numbered(dates), offset: paris).day_alone_at is none
+  expect with_entries("3", numbered(dates), yesterday, paris).day_alone_at is none
 }
 
 test "a day doesn't hide a contradiction between its neighbors" {
-  dates = ["2027-01-05T09:00:00Z", "5 January 2027", "2027-01-05T10:00:00Z"]
-  expect resolve_at("+00:00", each("1", "2", "3", "4"), dates) fails :out_of_order(above, below)
+  entries = numbered(["2027-01-05T09:00:00Z", "5 January 2027", "2027-01-05T10:00:00Z"])
+  version = each("1", "2", "3", "4")
+  expect with_entries(version, entries, offset: utc) fails :out_of_order(above, below)
     and above == entry_at(0, 1_799_139_600)
     and below == entry_at(2, 1_799_143_200)
 }
 
 test "a day may stand between two times in it" {
   dates = ["2027-01-05T09:00:00Z", "5 January 2027", "2027-01-05T09:00:00Z"]
-  expect resolve_at("+00:00", "2", dates).seconds == 1_799_107_200
+  expect with_entries("2", numbered(dates), offset: utc).seconds == 1_799_107_200
 }
 
 test "a day is in the future if its first second is" {
-  expect resolve_at("-08:30", "1", ["2027-01-07"]).seconds == 1_799_310_600
-  expect resolve_at("-09:00", "1", ["2027-01-07"]) fails :in_future(dated)
+  today = numbered(["2027-01-07"])
+  expect with_entries("1", today, offset: Offset.parse("-08:30")).seconds == 1_799_310_600
+  expect with_entries("1", today, offset: Offset.parse("-09:00")) fails :in_future(dated)
     and dated == entry_at(0, 1_799_312_400)
 }
 
 test "a time in the future is refused below a day that has begun" {
-  dates = ["2027-01-07", "2027-01-07T10:00:00Z", "2027-01-07T09:00:00Z"]
-  expect resolve_at("+00:00", each("1", "2", "4"), dates[..each(2, 3)]) fails :in_future(dated)
+  entries = numbered(["2027-01-07", "2027-01-07T10:00:00Z", "2027-01-07T09:00:00Z"])
+  version = each("1", "2", "4")
+  expect with_entries(version, entries[..each(2, 3)], offset: utc) fails :in_future(dated)
     and dated == entry_at(1, 1_799_316_000)
 }
 
 test "a day is before 1970 if its first second is" {
-  expect resolve_at("+00:00", "1", ["1970-01-01"]).seconds == 0
-  expect resolve_at("+01:00", "1", ["1970-01-01"]) fails :before_1970(dated)
+  expect with_entries("1", numbered(["1970-01-01"]), offset: utc).seconds == 0
+  expect with_entries("1", numbered(["1970-01-01"]), offset: paris) fails :before_1970(dated)
     and dated == entry_at(0, -3600)
 }
 
 test "an offset mends no other date" {
-  expect resolve_at("+01:00", "1", ["2026-02-29"]) fails :unreadable(_, :no_such_date)
-  expect resolve_at("+01:00", "1", ["2027-01-05 09:30"]) fails :unreadable(_, :missing_zone)
-  expect resolve_at("+01:00", "1", ["2027-01-05 09:30 EST"]) fails :unreadable(_, :ambiguous_zone)
-  expect resolve_at("+01:00", "1", ["2027-01-05"], "2027-01-05") fails :unreadable(
-    :tag, :missing_zone,
+  (date, problem) = each(
+    ("2026-02-29", DateProblem.no_such_date),
+    ("2027-01-05 09:30", :missing_zone),
+    ("2027-01-05 09:30 EST", :ambiguous_zone),
   )
+
+  expect with_entries("1", numbered([date]), offset: paris) fails :unreadable(_, found)
+    and found == problem
+
+  day = "2027-01-05"
+  expect with_entries("1", numbered([day]), day, paris) fails :unreadable(:tag, :missing_zone)
 }
 
 // Each has its earliest and latest second at +01:00, counted from the start of January 5 there.
@@ -95,10 +101,10 @@ test "any four dates around a day's ends are ordered as comparing every pair say
     }
 
     if clash is some(pair) {
-      expect resolve_at("+01:00", "2", dates) fails :out_of_order(above, below)
+      expect with_entries("2", numbered(dates), offset: paris) fails :out_of_order(above, below)
         and (above, below) == pair
     } else {
-      expect resolve_at("+01:00", "2", dates).seconds == start + picked[1].1
+      expect with_entries("2", numbered(dates), offset: paris).seconds == start + picked[1].1
     }
   }
 }

@@ -1,7 +1,7 @@
 // Blocks of code in a Markdown changelog, which mustn't hide the entries after them.
 
 import sourcedate { Refusal, TextRefusal }
-import ./helpers { release }
+import ../helpers { utc, with_text, yesterday }
 
 const left_open = """
   ## [Unreleased]
@@ -18,8 +18,11 @@ const left_open = """
 
 test "a block that's left open in a list's item is refused, though a later one is closed" {
   text = left_open.replace("2026-11-02", each("2026-11-02", "2062-11-02"))
-  expect release(each("1.1", "1.0"), text) fails TextRefusal.unclosed_fence(2)
-  expect release("1.1", left_open.replace("make\n", "make\n  ```\n")).seconds == 1_793_577_600
+  version = each("1.1", "1.0")
+  expect with_text(version, text, :markdown, yesterday, utc) fails TextRefusal.unclosed_fence(2)
+
+  closed = left_open.replace("make\n", "make\n  ```\n")
+  expect with_text("1.1", closed, :markdown, yesterday, utc).seconds == 1_793_577_600
 }
 
 const top = "## [1.2] - 2027-01-05\n"
@@ -28,31 +31,33 @@ const older = "## [1.1] - 2026-11-02\n```sh\nmake test\n```\n## [1.0] - 2026-06-
 
 test "a block that's properly closed hides no entry" {
   block = each(closed_further_left, "```\n\t```\n```\n", "  ```\n    ```\n  ```\n")
-  found = release("1.1", top + block + older)
+  found = with_text("1.1", top + block + older, :markdown, yesterday, utc)
   expect found.seconds == 1_793_577_600 and found.decided_by == :entry(1, "1.1")
-  expect release("1.2", top + block).seconds == 1_799_107_200
+  expect with_text("1.2", top + block, :markdown, yesterday, utc).seconds == 1_799_107_200
 
   future = top + block + older.replace("2026-11-02", "2062-11-02")
-  expect release("1.2", future, from: "1.1") fails Refusal.in_future(dated)
+  expect with_text("1.2", future, :markdown, yesterday, utc, from: "1.1") fails Refusal.in_future(
+    dated
+  )
     and dated.origin == :entry(1, "1.1")
     and dated.seconds == 2_929_651_200
 }
 
 test "a block in an item has to be closed before any line with no indent" {
   text = "{top}- Build with:\n  ```sh\n{each("make\n  ```", "```")}\n{older}"
-  expect release("1.1", text) fails TextRefusal.unclosed_fence(2)
+  expect with_text("1.1", text, :markdown, yesterday, utc) fails TextRefusal.unclosed_fence(2)
 }
 
 test "a block in an item may have lines that are left of the item's text" {
   after = each("", "```sh\nmake\n```\n", "## Notes\n```md\n## 9.9 - 2062-01-01\n```\n")
   text = "{top}1. Build with:\n   ```sh\n  make\n{each("  ", "   ")}```\n{after}{older}"
-  expect release("1.1", text).seconds == 1_793_577_600
+  expect with_text("1.1", text, :markdown, yesterday, utc).seconds == 1_793_577_600
 }
 
 // CommonMark ends the item's block with the item, and takes the last two fences for a block.
 test "such a block doesn't hide an entry by leaving a fence over" {
   text = "{top}1. Build with:\n   ```sh\n  ```\n{each("", "  ")}```\n{older}"
-  expect release("1.1", text) fails TextRefusal.unclosed_fence(4)
+  expect with_text("1.1", text, :markdown, yesterday, utc) fails TextRefusal.unclosed_fence(4)
 }
 
 table Marker | written: Str {
@@ -143,9 +148,11 @@ test "every entry is found, or else the first block that's left open is named" (
   for index in 0..sections.size {
     version = "1.{index}"
     if first_open is some(opened) {
-      expect release(version, text) fails TextRefusal.unclosed_fence(named) and named == opened
+      expect with_text(version, text, :markdown, yesterday, utc) fails TextRefusal.unclosed_fence(
+        named
+      ) and named == opened
     } else {
-      found = release(version, text)
+      found = with_text(version, text, :markdown, yesterday, utc)
       expect found.decided_by == :entry(index, version)
       expect found.seconds == 1_799_107_200 - 86_400 * index
     }

@@ -1,10 +1,8 @@
 // Writes changelogs whose entries all differ, and expects each version to get its own date.
 
-import sourcedate { Format, Offset, Refusal, Resolution, TextRefusal }
+import sourcedate { Format, Refusal, TextRefusal }
 import zone
-
-const now = Moment.from_seconds(1_799_310_600)
-const utc = Offset { minutes_east: 0 }
+import ../helpers { now, utc, with_text }
 
 type Flaw = no_flaw | no_version | no_date | neither
 data Written { flaw: Flaw, style: u8, has_body: Bool }
@@ -66,27 +64,25 @@ fn write(format: Format, index: Int, entry: Written) -> Text {
   }
 }
 
-fn resolve(version: Str, text: Str, format: Format) -> Resolution {
-  sourcedate.resolve_text(version, now, text, format, () => "{now}", () => [], utc)
-}
-
 fn expect_read_back(format: Format, entries: [Written], line_end: Str) {
   var text = ""
   for index, entry in entries {
     text.add(write(format, index, entry).replace("\n", line_end))
   }
 
+  tag = "{now}"
   undated = entries.find_where(entry => entry.flaw is :no_date | :neither)
   unversioned = entries.find_where(entry => entry.flaw is :no_version)
   for index, entry in entries {
     version = "1.{index}"
     if undated is some(first) {
-      expect resolve(version, text, format) fails Refusal.unreadable(:entry(at, _), _)
+      expect with_text(version, text, format, tag, utc) fails Refusal.unreadable(:entry(at, _), _)
         and at == first
     } else if entry.flaw is :no_version {
-      expect resolve(version, text, format) fails TextRefusal.no_version(at) and at == unversioned
+      expect with_text(version, text, format, tag, utc) fails TextRefusal.no_version(at)
+        and at == unversioned
     } else {
-      found = resolve(version, text, format)
+      found = with_text(version, text, format, tag, utc)
       expect found.seconds == seconds_at(index) and found.decided_by == :entry(index, version)
     }
   }
