@@ -224,11 +224,11 @@ The compiler checks that the lookups can't write, and that the package uses no p
 - The weekdays' names.
 - Telling an author after a Unix date from a second zone, or a word such as `PM`.
 - Telling an author after a day from a time or a zone.
-- The shapes of headings and fences, line endings and the byte order mark. tests/round_trip.tests writes changelogs in each format, with and without flaws, and reads them back. tests/fences.tests does the same with blocks of code in lists, tests/line_ends.tests compares the answers for LF, CRLF and CR, and tests/comments.tests puts comments in a Debian changelog.
+- The shapes of headings and fences, line endings and the byte order mark. formats/round_trip.tests writes changelogs in each format, with and without flaws, and reads them back. formats/fences.tests does the same with blocks of code in lists, formats/line_ends.tests compares the answers for LF, CRLF and CR, and formats/debian.tests puts comments in a Debian changelog.
 - Which lines name a version.
 - That blank text is never refused for its format, and reading and printing an `Offset`.
 - That with no offset a day alone is reported as `:missing_zone`, and any other line in none of the forms as `:unknown_form`. An abbreviation that isn't listed can't be told from an author's name there, or after a Unix date.
-- The wording of every message (tests/messages.tests).
+- The wording of every message (messages.tests).
 - Which file is named if several are the newest.
 - That each lookup is still declared `readonly`, so that one which writes a file doesn't compile (test/readonly.sh).
 - The demo.

@@ -15,6 +15,31 @@ pub const one_file: List<FileTime> = [
 
 pub const debian_sample: Str = embed "demo/changelog"
 
+pub const rpm_sample = """
+  %description
+  * fast
+  %changelog
+  * Tue Jan 05 2027 Ann Lee <ann@example.org> - 1:1.2-1
+  - Fix a crash
+  * Tue Jan  5 09:30:00 UTC 2027 Bo Ek <bo@example.org> 1.1-2
+  * Mon Nov 02 2026 Ann Lee - 1.1-1
+  * Mon Jun 01 2026 Ann Lee <ann@example.org>
+  """
+
+pub const markdown_sample = """
+  # Changelog
+  ## [Unreleased](https://example.org/compare/v1.2.0...HEAD)
+  ## 1.3.0 (unreleased)
+  ## [1.2.0] - 2027-01-05
+  ### Fixed
+  ```
+  ## 9.9 - 2030-01-01
+  ```
+  ## [1.1.0](https://example.org/v1.1.0) (2026-11-02) [YANKED]
+  ## 1.0.0 - 2026-06-01T12:00:00Z
+  ## Notes
+  """
+
 pub fn entry(version: Str, date_line: Str) -> Entry { Entry { version, date_line } }
 
 // Calls `resolve` at `now`, with lookups that give these answers. `from` names the old history.

@@ -1,4 +1,4 @@
-import ./helpers { message, now, one_file, with_entries }
+import ./helpers { now, one_file, with_entries }
 
 const new_year = 1_798_761_600
 
@@ -168,11 +168,6 @@ test "each lookup is asked once, and the files only as a last resort"
   expect Sources.entries.calls.size == 1 and Sources.tag_date.calls.size == 1
   expect Sources.files.calls.size
     == if not Sources.has_entries and Sources.tag is none { 1 } else { 0 }
-}
-
-test "a refusal says what's wrong and where" {
-  expect message(() => with_entries("1.1", entries, "2026-12-31T23:59:59Z"))
-    == "changelog entry 1 (1.1) at 1798761600 is later than the tag at 1798761599"
 }
 
 test "an entry with a second zone in brackets is refused" {

@@ -1,4 +1,5 @@
-fn versions_in(lines: [Str]) -> List<Text> { markdown_entries(lines).map(entry => entry.version) }
+import sourcedate { Refusal }
+import ../helpers { markdown_sample, paris, with_text }
 
 test "every shape of heading gives its version and its date" {
   name = each(
@@ -53,30 +54,37 @@ test "a heading whose bracket isn't closed is kept, with no version" {
   expect markdown_entry("## [1.2.0 - 2027-01-05") == Entry { version: "", date_line: "2027-01-05" }
 }
 
-test "what's between fences is left out" {
-  (opening, closing) =
-    each(("```", "```"), ("```markdown", "``` "), ("```", "  ````"), ("  ```", "  ```"))
+test "a Markdown changelog's entries may be days or times" {
+  for index, (version, seconds, day_alone_at) in [
+    ("1.2.0", 1_799_103_600, some(paris)),
+    ("1.1.0", 1_793_574_000, some(paris)),
+    ("1.0.0", 1_780_315_200, none),
+  ] {
+    found = with_text(version, markdown_sample, :markdown, offset: paris)
+    expect found.seconds == seconds and found.decided_by == :entry(index, version)
+    expect found.day_alone_at == day_alone_at
+    expect with_text(version, markdown_sample, :markdown) fails Refusal.unreadable(
+      :entry(0, "1.2.0"),
+      :missing_zone,
+    )
+  }
 
-  expect versions_in(["## 3", opening, "## 9", closing, "## 2", opening, closing, "## 1"])
-    == ["3", "2", "1"]
+  expect with_text(
+    "1.3.0",
+    markdown_sample,
+    :markdown,
+    offset: paris,
+  ) fails Refusal.unlisted_version(_, _)
+  expect with_text("9.9", markdown_sample, :markdown, offset: paris) fails TextRefusal.unread_entry(
+    6
+  )
 }
 
-test "a fence may start a list's item, and hides no entry below that item" {
-  opening = each("- ```sh", "1. ```")
-  expect versions_in(["## 2", opening, "", "   ```", "## 1", opening, "   ```"]) == ["2", "1"]
-  expect versions_in(["## 2", opening, "## 1", "```sh", "```"]) fails :unclosed_fence(1)
-}
-
-test "backticks that aren't a fence hide no entry" {
-  line = each("```code``` is fixed", "- ```code```", "``", "Use ``` for code", "    ```")
-  expect versions_in(["## 3", line, "## 2", line, "## 1"]) == ["3", "2", "1"]
-}
-
-test "a fence that's quoted inside another doesn't close it" {
-  (outer, inner) = each(("````", "```"), ("```", "```sh"), ("```", "    ```"))
-  expect versions_in([outer, inner, "## 9", inner, outer, "## 1"]) == ["1"]
-}
-
-test "a fence that's never closed is refused, by its line" {
-  expect markdown_entries(["## 2", "```", "```", "```sh", "## 1", ""]) fails :unclosed_fence(3)
+test "a heading with no date blocks every version, even after a byte order mark" {
+  text = "{each("", "\u{feff}")}## 1.4.0\n{markdown_sample}"
+  version = each("1.4.0", "1.2.0", "1.1.0", "1.0.0", "0.9")
+  expect with_text(version, text, :markdown, offset: paris) fails Refusal.unreadable(
+    :entry(0, "1.4.0"),
+    :unknown_form,
+  )
 }

@@ -1,5 +1,5 @@
 import ../dates/lines { read_line, read_span }
-import ../helpers { utc }
+import ../helpers { rpm_sample, utc, with_text }
 
 fn only_entry(line: Str) -> Entry { rpm_entry(line) else panic("the line has a star") }
 
@@ -49,4 +49,10 @@ test "an entry with no date, or more to its date than a day, is kept and can't b
   )
 
   expect read_span(only_entry(line).date_line, utc) fails :unknown_form
+}
+
+test "an RPM changelog's entries may be days or Unix dates" {
+  expect with_text("1:1.2-1", rpm_sample, :rpm, offset: utc).seconds == 1_799_107_200
+  expect with_text("1.1-2", rpm_sample, :rpm, offset: utc).seconds == 1_799_141_400
+  expect with_text("1.1-1", rpm_sample, :rpm, offset: utc).seconds == 1_793_577_600
 }

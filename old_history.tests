@@ -1,7 +1,7 @@
 // Releases that name the version at which their old history begins.
 
-import sourcedate { Entry, Refusal, Resolution, TextRefusal }
-import ../helpers {
+import ./sourcedate { Refusal, Resolution, TextRefusal }
+import ./helpers {
   debian_sample, entry, message, now, one_file, paris, utc, with_entries, with_text, yesterday,
 }
 
@@ -132,19 +132,6 @@ test "a Markdown heading with no date only blocks a release if it remains" {
   found = with_text("2.0.0", markdown, :markdown, none, paris, "1.7.0", one_file)
   expect found.seconds == 1_799_103_600 and found.day_alone_at == paris
   expect found.old_history_from == :entry(1, "1.7.0")
-}
-
-test "a fence that's never closed is refused, even in old history" {
-  text = markdown + "\n```"
-  expect with_text(
-    "2.0.0",
-    text,
-    :markdown,
-    none,
-    paris,
-    "1.7.0",
-    one_file,
-  ) fails TextRefusal.unclosed_fence(4)
 }
 
 const rpm = """

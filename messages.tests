@@ -1,8 +1,8 @@
 // What a packager reads in the build's log. Each message comes from `resolve`, and no two sources
 // share a name or a date, so a message that mixes them up fails.
 
-import sourcedate { FileTime, Offset }
-import ../helpers { entry, message, with_entries, with_text }
+import ./sourcedate { FileTime, Offset }
+import ./helpers { entry, june, message, with_entries, with_text }
 
 // A date that's this many seconds after the epoch.
 fn at(seconds: i32) -> Text { "{Moment.from_seconds(seconds)}" }
@@ -104,4 +104,13 @@ test "a refusal of a changelog's text says what's wrong with it" {
   two_trailers = "tern (3.0) sid;\n -- <ann> {at(300)}\n -- <ann> {at(200)}"
   expect message(() => with_text("2.0", two_trailers, :debian))
     == "changelog entry 2 has no version, and may be this release's"
+}
+
+test "a refusal says what's wrong and where" {
+  entries = [
+    entry("1.1", " -- Ann <ann@example.org>  Fri, 01 Jan 2027 01:00:00 +0100"),
+    entry("1.0", june),
+  ]
+  expect message(() => with_entries("1.1", entries, "2026-12-31T23:59:59Z"))
+    == "changelog entry 1 (1.1) at 1798761600 is later than the tag at 1798761599"
 }

@@ -1,7 +1,9 @@
 // Changelogs whose lines end in LF, CRLF or CR.
 
 import sourcedate { Format, TextRefusal }
-import ../helpers { message, utc, with_text, yesterday }
+import ../helpers {
+  debian_sample, markdown_sample, message, paris, rpm_sample, utc, with_text, yesterday,
+}
 
 test "each RPM entry has its own date if lines end in a lone CR" {
   text = "* Tue Jan 05 2027 Ann Lee <ann@example.org> - 1.2-1\r- Fix a crash\r"
@@ -57,5 +59,20 @@ test "any mix of line endings gives the same answer as LF" (lines: [(Line, Endin
       expect message(() => with_text(version, mixed, format, yesterday, utc))
         == message(() => with_text(version, plain, format, yesterday, utc))
     }
+  }
+}
+
+test "a Debian changelog may have CRLF and a byte order mark" {
+  text = "\u{feff}" + debian_sample.replace("\n", "\r\n")
+  expect with_text("1.1-1", text, :debian).seconds == 1_793_608_200
+}
+
+test "the RPM and Markdown samples give the same answers with CRLF" {
+  (text, format) = each((rpm_sample, Format.rpm), (markdown_sample, Format.markdown))
+  crlf = text.replace("\n", "\r\n")
+  offset = each(none, some(utc), some(paris))
+  for version in ["1:1.2-1", "1.1-2", "1.1-1", "1.3.0", "1.2.0", "1.1.0", "1.0.0", "9.9"] {
+    expect message(() => with_text(version, crlf, format, offset: offset))
+      == message(() => with_text(version, text, format, offset: offset))
   }
 }

@@ -1,7 +1,7 @@
 // Entries that are days alone, in a project that states its offset.
 
-import sourcedate { DateProblem, Dated, Entry, Offset, Resolution }
-import ../helpers { entry, paris, utc, with_entries, yesterday }
+import sourcedate { DateProblem, Dated, Entry, Offset, Refusal, Resolution }
+import ../helpers { entry, markdown_sample, paris, utc, with_entries, with_text, yesterday }
 
 // The entries' versions are 1, 2 and so on, from the top.
 fn numbered(dates: [Str]) -> List<Entry> {
@@ -107,4 +107,27 @@ test "any four dates around a day's ends are ordered as comparing every pair say
       expect with_entries("2", numbered(dates), offset: paris).seconds == start + picked[1].1
     }
   }
+}
+
+test "a day is later than its tag if its first second is" {
+  midnight = "2027-01-05T00:00:00+01:00"
+  expect with_text("1.2.0", markdown_sample, :markdown, midnight, paris).seconds == 1_799_103_600
+
+  earlier = "2027-01-04T23:59:59+01:00"
+  expect with_text(
+    "1.2.0",
+    markdown_sample,
+    :markdown,
+    earlier,
+    paris,
+  ) fails Refusal.later_than_tag(day, tag)
+    and day.seconds == 1_799_103_600
+    and tag.seconds == 1_799_103_599
+  expect with_text(
+    "1.2.0",
+    markdown_sample,
+    :markdown,
+    "2027-01-05",
+    paris,
+  ) fails Refusal.unreadable(:tag, :missing_zone)
 }

@@ -1,7 +1,61 @@
 // Blocks of code in a Markdown changelog, which mustn't hide the entries after them.
 
 import sourcedate { Refusal, TextRefusal }
-import ../helpers { utc, with_text, yesterday }
+import ./markdown { markdown_entries }
+import ../helpers { june, markdown_sample, one_file, paris, utc, with_text, yesterday }
+
+fn versions_in(lines: [Str]) -> List<Text> { markdown_entries(lines).map(entry => entry.version) }
+
+test "what's between fences is left out" {
+  (opening, closing) =
+    each(("```", "```"), ("```markdown", "``` "), ("```", "  ````"), ("  ```", "  ```"))
+
+  expect versions_in(["## 3", opening, "## 9", closing, "## 2", opening, closing, "## 1"])
+    == ["3", "2", "1"]
+}
+
+test "a fence may start a list's item, and hides no entry below that item" {
+  opening = each("- ```sh", "1. ```")
+  expect versions_in(["## 2", opening, "", "   ```", "## 1", opening, "   ```"]) == ["2", "1"]
+  expect versions_in(["## 2", opening, "## 1", "```sh", "```"]) fails :unclosed_fence(1)
+}
+
+test "backticks that aren't a fence hide no entry" {
+  line = each("```code``` is fixed", "- ```code```", "``", "Use ``` for code", "    ```")
+  expect versions_in(["## 3", line, "## 2", line, "## 1"]) == ["3", "2", "1"]
+}
+
+test "a fence that's quoted inside another doesn't close it" {
+  (outer, inner) = each(("````", "```"), ("```", "```sh"), ("```", "    ```"))
+  expect versions_in([outer, inner, "## 9", inner, outer, "## 1"]) == ["1"]
+}
+
+test "a fence that's never closed is refused, by its line" {
+  expect markdown_entries(["## 2", "```", "```", "```sh", "## 1", ""]) fails :unclosed_fence(3)
+}
+
+test "a fence that's never closed is refused, even below the version's entry" {
+  expect with_text(
+    "1.2.0",
+    markdown_sample + "\n```",
+    :markdown,
+    june,
+    paris,
+  ) fails TextRefusal.unclosed_fence(11)
+}
+
+test "a fence that's never closed is refused, even in old history" {
+  text = "## [2.0.0] - 2027-01-05\n## 1.7.0\n## 1.6.0 - 2026-11-02\n## 1.7.0 - 2026-02-29\n```"
+  expect with_text(
+    "2.0.0",
+    text,
+    :markdown,
+    none,
+    paris,
+    "1.7.0",
+    one_file,
+  ) fails TextRefusal.unclosed_fence(4)
+}
 
 const left_open = """
   ## [Unreleased]
@@ -93,8 +147,8 @@ data Block {
   has_tabs: Bool,
 }
 
-type Blocks = List<Block> where it.size <= 3
-type Sections = List<Blocks> where it.size <= 4
+type Section = List<Block> where it.size <= 3
+type Sections = List<Section> where it.size <= 4
 
 fn Block.indent(self, columns: Int) -> Text {
   if @has_tabs { "\t".repeat(columns / 4) + " ".repeat(columns % 4) } else { " ".repeat(columns) }
