@@ -131,3 +131,17 @@ test "a day is later than its tag if its first second is" {
     paris,
   ) fails Refusal.unreadable(:tag, :missing_zone)
 }
+
+test "a faulty day's problem depends on its spelling, and on whether there's an offset" {
+  (date, with_offset, without_offset) = each(
+    ("2026-02-30", DateProblem.no_such_date, DateProblem.unknown_form),
+    ("30 February 2026", :no_such_date, :missing_zone),
+    ("5th January 2027", :missing_zone, :missing_zone),
+  )
+
+  entries = [entry("1.2", date)]
+  expect with_entries("1.2", entries, yesterday, utc) fails :unreadable(:entry(0, "1.2"), problem)
+    and problem == with_offset
+  expect with_entries("1.2", entries, yesterday) fails :unreadable(:entry(0, "1.2"), problem)
+    and problem == without_offset
+}

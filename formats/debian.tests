@@ -81,3 +81,13 @@ test "no comment changes an answer, wherever it is" (pieces: [Piece]) {
     }
   }
 }
+
+test "an entry has no version if its heading's is empty, or its heading is commented out" {
+  heading = each("tern () unstable;", "#tern (1.1-1) unstable; urgency=medium")
+  text = debian_sample.replace("tern (1.1-1) unstable; urgency=medium", heading)
+  found = with_text("1.0-1", text, :debian, yesterday, utc)
+  expect found.seconds == 1_780_315_200 and found.decided_by == :entry(1, "1.0-1")
+
+  (version, from) = each<(Str, Str?)>(("1.1-1", none), ("", none), ("1.1-1", ""))
+  expect with_text(version, text, :debian, yesterday, utc, from) fails TextRefusal.no_version(0)
+}

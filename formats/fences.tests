@@ -114,6 +114,31 @@ test "such a block doesn't hide an entry by leaving a fence over" {
   expect with_text("1.1", text, :markdown, yesterday, utc) fails TextRefusal.unclosed_fence(4)
 }
 
+test "a heading in an HTML comment, or between tildes, is still an entry" {
+  (opening, closing) = each(("<!--", "-->"), ("~~~", "~~~"))
+  text = "{opening}\n## 1.2 - 2027-01-05\n{closing}\n## 1.1 - 2026-11-02\n"
+  found = with_text("1.2", text, :markdown, yesterday, utc)
+  expect found.seconds == 1_799_107_200 and found.decided_by == :entry(0, "1.2")
+}
+
+fn between_entries(lines: Str) -> Text { "## 1.2 - 2027-01-05\n{lines}\n## 1.1 - 2026-11-02\n" }
+
+test "backticks in a quote, or joined to a dash, open no block" {
+  text = between_entries(each("> ```", "-```"))
+  found = with_text("1.1", text, :markdown, yesterday, utc)
+  expect found.seconds == 1_793_577_600 and found.decided_by == :entry(1, "1.1")
+}
+
+test "a block may be in an empty item" {
+  text = between_entries(each("-\n  ```\n```", "123456789.\n           ```\n```"))
+  expect with_text("1.1", text, :markdown, yesterday, utc) fails TextRefusal.unclosed_fence(2)
+}
+
+test "a dash that's joined to a word starts no item" {
+  found = with_text("1.1", between_entries("-x\n  ```\n```"), :markdown, yesterday, utc)
+  expect found.seconds == 1_793_577_600 and found.decided_by == :entry(1, "1.1")
+}
+
 table Marker | written: Str {
   dash       | "- "
   star       | "* "

@@ -113,6 +113,23 @@ test "the first line that names the version is given" {
     == 1_799_107_200
 }
 
+test "a line that names one version, and a repeat of another, only stop those two" {
+  text = """
+    ## 1.2 - 2027-01-05
+    ### Upgrading from 1.0
+    ## 1.1 - 2026-11-02
+    ## 1.1 - 2026-11-02
+    """
+
+  expect with_text("1.2", text, :markdown, yesterday, utc).seconds == 1_799_107_200
+  expect with_text("1.1", text, :markdown, yesterday, utc) fails Refusal.repeated_version(
+    :entry(1, "1.1"),
+    :entry(2, "1.1"),
+  )
+
+  expect with_text("1.0", text, :markdown, yesterday, utc) fails TextRefusal.unread_entry(1)
+}
+
 test "an entry with no version only stops a version that isn't found" {
   text = debian_sample.replace("tern (1.1-1)", "tern 1.1-1")
   tag = each(none, some(june))

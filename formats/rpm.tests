@@ -1,5 +1,6 @@
+import sourcedate { Refusal, TextRefusal }
 import ../dates/lines { read_line, read_span }
-import ../helpers { rpm_sample, utc, with_text }
+import ../helpers { rpm_sample, utc, with_text, yesterday }
 
 fn only_entry(line: Str) -> Entry { rpm_entry(line) else panic("the line has a star") }
 
@@ -55,4 +56,20 @@ test "an RPM changelog's entries may be days or Unix dates" {
   expect with_text("1:1.2-1", rpm_sample, :rpm, offset: utc).seconds == 1_799_107_200
   expect with_text("1.1-2", rpm_sample, :rpm, offset: utc).seconds == 1_799_141_400
   expect with_text("1.1-1", rpm_sample, :rpm, offset: utc).seconds == 1_793_577_600
+}
+
+test "a version in brackets that looks like a time blocks every release until it's left out" {
+  text = """
+    * Tue Jan 05 2027 Ann Lee - 1:19-1
+    * Mon Nov 02 2026 Ann Lee - 1:18-1
+    * Mon Jun 01 2026 Ann Lee [1:17-1]
+    """
+
+  expect with_text("1:19-1", text, :rpm, yesterday, utc) fails Refusal.unreadable(origin, problem)
+    and origin == :entry(2, "")
+    and problem == :unknown_form
+
+  from = "1:18-1"
+  expect with_text("1:19-1", text, :rpm, yesterday, utc, from).seconds == 1_799_107_200
+  expect with_text("1:17-1", text, :rpm, yesterday, utc, from) fails TextRefusal.unread_entry(2)
 }
