@@ -102,7 +102,7 @@ internal fn resolve_listed<E>(
   proved require kept <= listed.size
 
   entry = pick_entry(listed, kept, version, now, offset)
-  day_alone_at = if is_day_alone(entry, listed) { offset } else { none }
+  day_alone_at = offset_used_by(entry, listed, offset)
   tag = read_tag(tag_date(), now)
   var record = match (entry, tag) {
     (some(written), some(tagged)) => {
@@ -126,10 +126,12 @@ internal fn resolve_listed<E>(
   record
 }
 
-fn is_day_alone(picked: Dated?, entries: [Entry]) -> Bool {
+// Returns the offset if the picked entry was read at it, as only a day alone is.
+fn offset_used_by(picked: Dated?, entries: [Entry], offset: Offset?) -> Offset? {
   proved require if picked?.origin is some(:entry(index, _)) { index < entries.size }
 
-  picked?.origin is some(:entry(index, _)) and find_day(entries[index].date_line) is not none
+  :entry(index, _) = (try picked).origin else return none
+  if find_day(entries[index].date_line) is none { none } else { offset }
 }
 
 fn read_tag(line: Text?, now: Moment) -> Dated? {

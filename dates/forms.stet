@@ -1,13 +1,12 @@
-// Finds the fields among a date's words, in each of the forms that dates are written in.
+// Finds the fields among a date's words, in each of the forms that have a time. days.stet has the
+// spellings of a day alone.
 
-import time { Date }
 import ./fields { Fields, named_month }
 import ./zones { looks_like_zone }
 
 const clock_characters = ascii_set("0123456789:.,")
-const digits = ascii_set("0123456789")
 
-table is_weekday(word: [u8]) -> Bool {
+internal table is_weekday(word: [u8]) -> Bool {
   "Mon" or "Tue" or "Wed" or "Thu" or "Fri" or "Sat" or "Sun" => true
   "Mon," or "Tue," or "Wed," or "Thu," or "Fri," or "Sat," or "Sun," => true
   else => false
@@ -108,7 +107,7 @@ fn joined_iso_fields(date: [u8], time: [u8]) -> Fields? {
   iso_fields(date, time[..clock_end], time[clock_end..])
 }
 
-fn iso_fields(date: [u8], clock: [u8], zone: [u8]) -> Fields? {
+internal fn iso_fields(date: [u8], clock: [u8], zone: [u8]) -> Fields? {
   if date.size != 10 or date[4] != '-' or date[7] != '-' { return none }
   Fields { year: date[..4], month: date[5..7], day: date[8..], clock, zone }
 }
@@ -141,116 +140,4 @@ fn moves_time(word: [u8]) -> Bool {
   looks_like_zone(word) or word is "AM" | "PM" | "am" | "pm" | "DST"
 }
 
-fn is_numeric(word: [u8]) -> Bool { word.first() is some(c) and c.is_digit() }
-
-// Whether the words give a day with no time or zone, perhaps followed by an author, as most GNU,
-// RPM and Markdown changelogs do. Such a day begins at a different instant in each zone.
-pub fn is_day_alone(words: [[u8]]) -> Bool {
-  day_size = match words {
-    [date, ..] if Date.parse(date) is not none => 1
-    [weekday, month, _, year, ..] if is_weekday(weekday) and is_month_and_year(month, year) => 4
-    [weekday, _, month, year, ..] if is_weekday(weekday) and is_month_and_year(month, year) => 4
-    [_, month, year, ..] if is_month_and_year(month, year) => 3
-    else => return false
-  }
-
-  has_only_author_after(words, day_size)
-}
-
-// Whether any words after the day are an author, who is known by having an address.
-pub fn has_only_author_after(words: [[u8]], day_size: Size) -> Bool {
-  if words.any(word => ends_like_zone(word) or has_time(word)) { return false }
-  next = words.get(day_size) else return true
-  not is_numeric(next) and words.any(word => word.has('@'))
-}
-
-// The same for an RPM line, whose author needn't have an address. A word is only taken for a zone
-// if it comes first or follows a number, so that the author may be Jay Z.
-pub fn has_only_rpm_author_after(words: [[u8]], day_size: Size) -> Bool {
-  next = words.get(day_size) else return true
-  if is_numeric(next) or ends_like_zone(next) or words.any(has_time) { return false }
-
-  // The last word may be a version such as 1.1.1z.
-  for at in day_size..words.size - 1 {
-    if is_numeric(words[at]) and (ends_like_zone(words[at]) or looks_like_zone(words[at + 1])) {
-      return false
-    }
-  }
-
-  true
-}
-
-// A day that's written in `word_count` words. Its fields are those of its midnight in UTC.
-pub data Day { midnight: Fields, word_count: Size }
-
-// Whether the words begin with this day, as 2027-01-05, Tue Jan 05 2027 or 5 January 2027. The last
-// may have a weekday before it.
-pub spec fn begins_with_day(words: [[u8]], day: Day) -> Bool {
-  Fields { year, month, day: number, clock, zone } = day.midnight
-  is_named = named_month(month) is not none
-  clock == "00:00"
-    and zone == "Z"
-    and day.midnight.is_well_formed()
-    and day.word_count <= words.size
-    and match day.word_count {
-      1 => month.size == 2 and number.size == 2 and words[0] == year + "-" + month + "-" + number
-      3 => is_named and words[0] == number and words[1] == month and words[2] == year
-      4 => is_named
-        and is_weekday(words[0])
-        and words[3] == year
-        and ((words[1] == month and words[2] == number)
-          or (words[1] == number and words[2] == month))
-      else => false
-    }
-}
-
-// Returns the day that the words begin with, which needn't be in the calendar.
-pub fn leading_day(words: [[u8]]) -> Day? {
-  claim if result is some(day) { begins_with_day(words, day) }
-  claim every day: Day {
-    if begins_with_day(words, day) { result == day }
-  }
-
-  found = match words {
-    [first, ..] if iso_fields(first, "00:00", "Z") is some(midnight) => Day {
-      midnight,
-      word_count: 1,
-    }
-    [weekday, month, day, year, ..] if is_weekday(weekday) and not is_numeric(month) =>
-      try named_day(year, month, day, 4)
-    [weekday, day, month, year, ..] if is_weekday(weekday) => try named_day(year, month, day, 4)
-    [day, month, year, ..] => try named_day(year, month, day, 3)
-    else => return none
-  }
-
-  if found.midnight.spells_day() { found } else { none }
-}
-
-// Whether the last word is part of the date, and so isn't an author's name or a version.
-pub fn ends_in_date(words: [[u8]]) -> Bool {
-  // Only a Unix date has words after it, and it takes six.
-  if find_fields(words) is not none { return words.size <= 6 }
-  day = leading_day(words) else return false
-  words.size == day.word_count or (words.size == day.word_count + 1 and words.any(has_time))
-}
-
-fn named_day(year: [u8], month: [u8], day: [u8], word_count: Size) -> Day? {
-  if named_month(month) is none { return none }
-  Day { midnight: Fields { year, month, day, clock: "00:00", zone: "Z" }, word_count }
-}
-
-// Whether the word is a zone, or has one after a number, as 09h30CET does.
-fn ends_like_zone(word: [u8]) -> Bool {
-  looks_like_zone(word)
-    or (word.find_last_where(c => c.is_digit()) is some(at) and looks_like_zone(word[at + 1..]))
-}
-
-// Whether the word has a time in it, which a zone may be joined to. 1:2.0 and 1:10.2 are versions.
-fn has_time(word: [u8]) -> Bool {
-  (_, after) = word.cut(':')
-  after is some(minutes) and minutes.skip(0, digits) == 2 and minutes.get(2) != '.'
-}
-
-fn is_month_and_year(month: [u8], year: [u8]) -> Bool {
-  named_month(month) is not none and year.size == 4 and is_numeric(year)
-}
+internal fn is_numeric(word: [u8]) -> Bool { word.first() is some(c) and c.is_digit() }

@@ -1,10 +1,8 @@
 // Reads the date in a changelog's date line.
 
+import ./days { Day, begins_with_day, ends_in_day, find_day_alone, looks_like_day_alone }
 import ./fields { Fields }
-import ./forms {
-  Day, begins_with_day, find_fields, has_only_author_after, has_only_rpm_author_after, is_day_alone,
-  is_written, leading_day,
-}
+import ./forms { find_fields, is_written }
 import ./offset { Offset }
 import ./problem { DateProblem }
 
@@ -67,7 +65,7 @@ pub fn read_line(line: Str) -> Int fails DateProblem {
   words = line.bytes.words().list()
   date = words[date_start(words)..]
   if find_fields(date) is some(fields) { return fields.read() }
-  fail if is_day_alone(date) { DateProblem.missing_zone } else { DateProblem.unknown_form }
+  fail if looks_like_day_alone(date) { DateProblem.missing_zone } else { DateProblem.unknown_form }
 }
 
 // The earliest and the latest second that a date may stand for.
@@ -125,17 +123,13 @@ pub fn find_day(line: Str) -> Day? {
   words = line.bytes.words().list()
   date = words[date_start(words)..]
   if find_fields(date) is not none { return none }
+  find_day_alone(date, is_rpm: words is ["*", ..])
+}
 
-  day = try leading_day(date)
-  if day.word_count == date.size { return day }
-
-  is_alone = if words is ["*", ..] {
-    has_only_rpm_author_after(date, day.word_count)
-  } else {
-    has_only_author_after(date, day.word_count)
-  }
-
-  if is_alone { day } else { none }
+// Whether the last word is part of the date, and so isn't an author's name or a version.
+pub fn ends_in_date(words: [[u8]]) -> Bool {
+  // Only a Unix date has words after it, and it takes six.
+  if find_fields(words) is not none { words.size <= 6 } else { ends_in_day(words) }
 }
 
 fn date_start(words: [[u8]]) -> Size {

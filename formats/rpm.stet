@@ -1,8 +1,7 @@
 // Splits an RPM changelog, or a whole spec file, into entries.
 
 import ../changelog { Entry }
-import ../dates/forms { ends_in_date }
-import ../dates/lines { find_day }
+import ../dates/lines { ends_in_date, find_day }
 
 // Whether the entries begin at `start`, which is after the first %changelog line if there is one.
 spec fn is_start(lines: [Str], start: Int) -> Bool {
@@ -42,7 +41,8 @@ fn rpm_entry(line: Str) -> Entry? {
   }
 }
 
-// A day is cut from its author, so that with no offset it's refused for its zone and not its form.
+// A day alone is cut from its author. With no offset it's then refused for having no zone, which
+// `looks_like_day_alone` wouldn't say if the author had no address.
 fn date_line(words: [Str]) -> Text {
   line = "* " + words.join(" ")
   day = find_day(line) else return line
