@@ -1,7 +1,7 @@
 // Checks a changelog's dates, and picks a version's entry.
 
 import ./dated { refuse_future }
-import ./dates/lines { has_span_problem, read_span }
+import ./dates/lines { find_day, has_span_problem, read_span }
 import ./dates/offset { Offset }
 import ./refusal { Dated, Origin, Refusal }
 
@@ -161,7 +161,7 @@ pub fn check_dates(entries: [Entry], kept: Size, now: Moment, offset: Offset?) -
   dates
 }
 
-pub spec fn is_repeated(entries: [Entry], version: Str) -> Bool {
+pub spec fn is_repeated(entries: [Entry], version: Str?) -> Bool {
   any second in 0..entries.size {
     any first in 0..second {
       entries[first].version == version and entries[second].version == version
@@ -170,7 +170,7 @@ pub spec fn is_repeated(entries: [Entry], version: Str) -> Bool {
 }
 
 // Whether these name two different entries, which are this version's first and its last.
-pub spec fn are_both_for(version: Str, above: Origin, below: Origin, entries: [Entry]) -> Bool {
+pub spec fn are_both_for(version: Str?, above: Origin, below: Origin, entries: [Entry]) -> Bool {
   above is :entry(first, first_name)
     and below is :entry(second, second_name)
     and first < second < entries.size
@@ -183,14 +183,18 @@ pub spec fn are_both_for(version: Str, above: Origin, below: Origin, entries: [E
     }
 }
 
+// The date of a version's entry, and the offset that it was read at if it's a day alone.
+pub data Picked { dated: Dated, day_alone_at: Offset? }
+
 // Checks the changelog, and returns the date of the version's entry if it's among the first `kept`.
+// A version that's none matches no entry.
 pub fn pick_entry(
   entries: [Entry],
   kept: Size,
-  version: Str,
+  version: Str?,
   now: Moment,
   offset: Offset? = none,
-) -> Dated? fails Refusal {
+) -> Picked? fails Refusal {
   proved require kept <= entries.size
 
   claim succeeds
@@ -203,7 +207,9 @@ pub fn pick_entry(
   claim if succeeds {
     every i, entry in entries[..kept] {
       if entry.version == version {
-        result is some(picked) and is_entry(picked, entries, offset, i)
+        result is some(picked)
+          and is_entry(picked.dated, entries, offset, i)
+          and picked.day_alone_at == if find_day(entry.date_line) is none { none } else { offset }
       }
     }
   }
@@ -224,5 +230,6 @@ pub fn pick_entry(
     fail Refusal.repeated_version(dates[first].origin, dates[last].origin)
   }
 
-  dates[first]
+  is_day = find_day(remaining[first].date_line) is not none
+  Picked { dated: dates[first], day_alone_at: if is_day { offset } else { none } }
 }

@@ -39,7 +39,7 @@ fn on_day(days: u8) -> Moment { Moment.from_seconds(days * day) }
 
 test "a version's entry is picked wherever it is, by its exact name" {
   entries = [entry("1.10", 9), entry("1.1", 5), entry("1", 2)]
-  expect pick_entry(entries, entries.size, "1.1", on_day(9)) == dated_entry(1, "1.1", 5)
+  expect pick_entry(entries, entries.size, "1.1", on_day(9))?.dated == dated_entry(1, "1.1", 5)
   expect pick_entry(entries, entries.size, each("v1.1", "1.", ""), on_day(9)) is none
 }
 
@@ -61,5 +61,5 @@ test "two entries for a version only stop that version" {
     :entry(1, _),
     :entry(2, _),
   )
-  expect pick_entry(entries, entries.size, "2", on_day(9)) == dated_entry(0, "2", 9)
+  expect pick_entry(entries, entries.size, "2", on_day(9))?.dated == dated_entry(0, "2", 9)
 }

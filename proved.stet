@@ -7,13 +7,13 @@ must be proved
 
 import ./changelog {
   are_both_for, is_entry, is_first_fault, is_in_order, is_repeated, is_sound, is_top_future,
-  read_dates,
+  pick_entry, read_dates,
 }
 import ./dated { date_in, is_readable }
 import ./dates/lines { find_day, has_problem }
 import ./file_times { is_newest }
 import ./old_history { count_remaining }
-import ./sourcedate { Dated, Entry, FileTime, Offset, Refusal, Resolution, resolve, resolve_listed }
+import ./sourcedate { Dated, Entry, FileTime, Offset, Refusal, Resolution, choose_source, resolve }
 
 spec fn has_entry(entries: [Entry], version: Str) -> Bool {
   any entry in entries { entry.version == version }
@@ -222,7 +222,8 @@ pub fn resolve_answers(
     }
   }
 
-  resolve_listed(version, now, entries, kept, () => tag, () => copy files, offset)
+  entry = pick_entry(entries, kept, version, now, offset)
+  choose_source(version, now, entries, kept, entry, () => tag, () => copy files)
 }
 
 // Two builders of a release never get different timestamps or records, however far apart their
@@ -308,9 +309,8 @@ pub proof fn offsets_agree(
     read_dates(entries[..kept], other_offset) fails second and second == first
   }
 
-  prove if changelog.pick_entry(entries, kept, version, now, offset) returns first {
-    changelog.pick_entry(entries, kept, version, now, other_offset) returns second
-      and second == first
+  prove if pick_entry(entries, kept, version, now, offset) returns first {
+    pick_entry(entries, kept, version, now, other_offset) returns second and second == first
   }
 }
 

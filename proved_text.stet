@@ -4,8 +4,9 @@ must be proved
 
 import ./changelog { check_dates }
 import ./dates/lines { find_day }
-import ./formats/naming { names_version }
-import ./formats/text { as_name, read_entries, split_lines }
+import ./formats/missed { heading_mark, names_version }
+import ./formats/text { read_entries, split_lines }
+import ./formats/versions { as_version }
 import ./old_history { count_remaining }
 import ./proved { copies_agree, is_safe, offsets_agree, resolve_answers }
 import ./sourcedate {
@@ -14,7 +15,7 @@ import ./sourcedate {
 
 // How many of a text's entries remain.
 pub spec fn kept_in(entries: [Entry], version: Str, from: Str?) -> Size {
-  count_remaining(entries, as_name(version), as_name(from))
+  count_remaining(entries, as_version(version), as_version(from))
 }
 
 // Whether the version isn't found, and an entry that has none may be its.
@@ -23,10 +24,14 @@ spec fn may_be_unversioned(entries: [Entry], version: Str) -> Bool {
     and every entry in entries { entry.version.is_empty() or entry.version != version }
 }
 
+spec fn is_named_by(line: Str, version: Str, format: Format) -> Bool {
+  version.size > 0 and heading_mark(format) is some(mark) and names_version(line, version, mark)
+}
+
 // Whether the version has no entry, though a line names it.
 spec fn is_unread(entries: [Entry], version: Str, changelog: Str, format: Format) -> Bool {
   (every entry in entries { entry.version != version })
-    and any line in split_lines(changelog) { names_version(line, version, format) }
+    and any line in split_lines(changelog) { is_named_by(line, version, format) }
 }
 
 pub fn resolve_text_answers(
@@ -69,8 +74,8 @@ pub fn resolve_text_answers(
       } else {
         fails TextRefusal.unread_entry(index)
           and index < lines.size
-          and names_version(lines[index], version, format)
-          and every above in 0..index { not names_version(lines[above], version, format) }
+          and is_named_by(lines[index], version, format)
+          and every above in 0..index { not is_named_by(lines[above], version, format) }
       }
     }
   }
@@ -259,7 +264,7 @@ pub proof fn text_named_is_not_tagged(
   tag: Text?,
   files: [FileTime],
 ) {
-  require any line in split_lines(changelog) { names_version(line, version, format) }
+  require any line in split_lines(changelog) { is_named_by(line, version, format) }
 
   claim if resolve_text_answers(
     version, now, changelog, format, offset, from, tag, files,

@@ -6,14 +6,14 @@ must be proved
 must not panic
 must terminate
 
-import ./changelog { check_dates, pick_entry }
+import ./changelog { Picked, pick_entry }
 import ./dated { read_dated, refuse_future }
-import ./dates/lines { find_day }
 import ./dates/offset as offsets
 import ./dates/problem
 import ./file_times { newest_file }
-import ./formats/naming { find_unread }
-import ./formats/text as texts { as_name, find_unversioned, read_entries }
+import ./formats/missed { refuse_missed_entry }
+import ./formats/text as texts { read_entries }
+import ./formats/versions { as_version }
 import ./old_history { count_remaining }
 import ./refusal
 import ./resolution
@@ -55,7 +55,8 @@ pub fn resolve<E>(
 
   listed = entries()
   kept = count_remaining(listed, version, old_history_from)
-  resolve_listed(version, now, listed, kept, tag_date, files, offset)
+  entry = pick_entry(listed, kept, version, now, offset)
+  choose_source(version, now, listed, kept, entry, tag_date, files)
 }
 
 // Like `resolve`, for the entries in a changelog's text. The files are only asked for if the text
@@ -74,42 +75,31 @@ pub fn resolve_text<E>(
   claim if succeeds { result.seconds >= 0 }
 
   listed = read_entries(text, format)
-  kept = count_remaining(listed, as_name(version), as_name(old_history_from))
-  if find_unversioned(listed[..kept], version) is some(index) {
-    // A fault in the dates blocks every version, so it's reported first.
-    _ = check_dates(listed, kept, now, offset)
-    fail TextRefusal.no_version(index)
-  }
-
-  if find_unread(listed, version, text, format) is some(index) {
-    _ = check_dates(listed, kept, now, offset)
-    fail TextRefusal.unread_entry(index)
-  }
-
-  resolve_listed(version, now, listed, kept, tag_date, files, offset)
+  name = as_version(version)
+  kept = count_remaining(listed, name, as_version(old_history_from))
+  entry = pick_entry(listed, kept, name, now, offset)
+  if entry is none { refuse_missed_entry(listed[..kept], name, text, format) }
+  choose_source(version, now, listed, kept, entry, tag_date, files)
 }
 
-// The first `kept` entries remain, and the rest are left out as old history.
-internal fn resolve_listed<E>(
+// Chooses among the sources, given what `pick_entry` found for the version.
+internal fn choose_source<E>(
   version: Str,
   now: Moment,
   listed: [Entry],
   kept: Size,
+  entry: Picked?,
   tag_date: readonly fn() -> Text? fails E,
   files: readonly fn() -> List<FileTime> fails E,
-  offset: Offset?,
 ) -> Resolution fails Refusal | E {
-  proved require kept <= listed.size
-
-  entry = pick_entry(listed, kept, version, now, offset)
-  day_alone_at = offset_used_by(entry, listed, offset)
   tag = read_tag(tag_date(), now)
   var record = match (entry, tag) {
-    (some(written), some(tagged)) => {
+    (some(Picked { dated: written, day_alone_at }), some(tagged)) => {
       if written.seconds > tagged.seconds { fail Refusal.later_than_tag(written, tagged) }
       decided(written, [:tag_agreed(tagged.seconds), :files_not_needed], day_alone_at)
     }
-    (some(written), none) => decided(written, [:no_tag, :files_not_needed], day_alone_at)
+    (some(Picked { dated: written, day_alone_at }), none) =>
+      decided(written, [:no_tag, :files_not_needed], day_alone_at)
     (none, some(tagged)) => decided(tagged, [:no_entry, :files_not_needed])
     (none, none) => {
       // The version may be misspelled, and file times differ between copies of the sources.
@@ -124,14 +114,6 @@ internal fn resolve_listed<E>(
 
   if listed.get(kept) is some(first) { record.old_history_from = :entry(kept, first.version) }
   record
-}
-
-// Returns the offset if the picked entry was read at it, as only a day alone is.
-fn offset_used_by(picked: Dated?, entries: [Entry], offset: Offset?) -> Offset? {
-  proved require if picked?.origin is some(:entry(index, _)) { index < entries.size }
-
-  :entry(index, _) = (try picked).origin else return none
-  if find_day(entries[index].date_line) is none { none } else { offset }
 }
 
 fn read_tag(line: Text?, now: Moment) -> Dated? {

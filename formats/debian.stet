@@ -1,6 +1,7 @@
 // Splits a Debian changelog into entries.
 
 import ../changelog { Entry }
+import ./versions { missing_version }
 
 spec fn is_heading(line: Str) -> Bool { heading_version(line) is not none }
 
@@ -61,7 +62,7 @@ pub fn debian_entries(lines: [Str]) -> List<Entry> {
       if edit entries.last() is some(entry) and entry.date_line.is_empty() {
         entry.date_line = line
       } else {
-        entries.push(Entry { version: "", date_line: line })
+        entries.push(Entry { version: missing_version, date_line: line })
       }
     }
   }

@@ -3,6 +3,7 @@
 import ../changelog { Entry }
 import ../refusal { TextRefusal }
 import ./fences { Blocks, Fence }
+import ./versions { missing_version }
 
 const spaces = ascii_set(" \t")
 
@@ -91,7 +92,7 @@ fn markdown_entry(line: Str) -> Entry? {
   date_line = date_after(rest) else ""
   if date_line.equals_no_case_ascii("unreleased") { return none }
   version = if name.strip_prefix("[") is some(inside) {
-    inside.strip_suffix("]") else ""
+    inside.strip_suffix("]") else missing_version
   } else {
     name
   }

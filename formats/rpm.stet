@@ -2,6 +2,7 @@
 
 import ../changelog { Entry }
 import ../dates/lines { ends_in_date, find_day }
+import ./versions { missing_version }
 
 // Whether the entries begin at `start`, which is after the first %changelog line if there is one.
 spec fn is_start(lines: [Str], start: Int) -> Bool {
@@ -37,7 +38,7 @@ fn rpm_entry(line: Str) -> Entry? {
   if has_version {
     Entry { version: words[words.size - 1], date_line: date_line(words[..words.size - 1]) }
   } else {
-    Entry { version: "", date_line: date_line(words) }
+    Entry { version: missing_version, date_line: date_line(words) }
   }
 }
 

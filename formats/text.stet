@@ -8,7 +8,8 @@ import ./rpm { rpm_entries }
 
 pub type Format = debian | rpm | markdown
 
-// Returns the entries from the top. An entry that lacks a version or a date has an empty one.
+// Returns the entries from the top. One with no version has `missing_version`, and one with no date
+// has an empty date line.
 pub fn read_entries(text: Str, format: Format) -> List<Entry> fails TextRefusal {
   // Only blank text has no entries, and so leaves the timestamp to the files.
   claim if succeeds and result.is_empty() { text.is_blank() }
@@ -37,18 +38,4 @@ pub fn split_lines(text: Str) -> List<Str> {
   lines = text.lines()
   if not lines.any(line => line.has('\r')) { return lines }
   lines.flat_map(line => line.split('\r').list())
-}
-
-// Returns none for an empty name, which mustn't match an entry that has no version.
-pub fn as_name(name: Str?) -> Str? {
-  claim if name is some(given) and given.size > 0 { result == name } else { result is none }
-
-  if (try name).is_empty() { none } else { name }
-}
-
-// If the version isn't found, returns the index of the first entry that has none, and so may be
-// its.
-pub fn find_unversioned(entries: [Entry], version: Str) -> Size? {
-  if not version.is_empty() and entries.any(entry => entry.version == version) { return none }
-  entries.find_where(entry => entry.version.is_empty())
 }

@@ -1,6 +1,16 @@
-import sourcedate { Refusal, TextRefusal }
+import sourcedate { Refusal }
+import ./versions { as_version }
 import ../helpers {
   debian_sample, entry, june, message, rpm_sample, utc, with_entries, with_text, yesterday,
+}
+
+// Whether this line stops a version that has no entry.
+fn names(line: Str, version: Str, format: Format) -> Bool {
+  refuse_missed_entry([], as_version(version), "Above\n{line}", format) catch :unread_entry(1) {
+    return true
+  }
+
+  false
 }
 
 test "a line names each of its words, after any indent" {
@@ -8,26 +18,26 @@ test "a line names each of its words, after any indent" {
   indent = each("", "     ", "\t", "\u{feff}", " \u{feff}\t\u{feff} ")
   before = each(" ", "\t", "*", "(", ")", "[", "]")
   after = each("", " x", "\t", "*", "(", ")", "[", "]")
-  expect names_version("{indent}{mark}{before}1.2{after}", "1.2", format)
+  expect names("{indent}{mark}{before}1.2{after}", "1.2", format)
 }
 
 test "words are matched exactly" {
   line = each("## v1.2", "## 1.2.0", "## 1.2:", "## 1.2-rc", "##1.2", "## _1.2_", "##\u{a0}1.2")
-  expect not names_version(line, each("1.2", "V1.2"), :markdown)
-  expect not names_version("## [] ()", "", :markdown)
+  expect not names(line, each("1.2", "V1.2"), :markdown)
+  expect not names("## [] ()", "", :markdown)
 }
 
 test "a line has to start with its format's mark, and Debian has none" {
-  expect not names_version(each("* 1.2", "1.2", "- # 1.2", "> # 1.2"), "1.2", :markdown)
-  expect not names_version(each("# 1.2", "- 1.2"), "1.2", :rpm)
-  expect not names_version(each("# 1.2", "* 1.2", "tern (1.2) sid;"), "1.2", :debian)
+  expect not names(each("* 1.2", "1.2", "- # 1.2", "> # 1.2"), "1.2", :markdown)
+  expect not names(each("# 1.2", "- 1.2"), "1.2", :rpm)
+  expect not names(each("# 1.2", "* 1.2", "tern (1.2) sid;"), "1.2", :debian)
 }
 
 test "a line with the word Unreleased names no version" {
   (format, mark) = each((Format.markdown, "#"), (Format.rpm, "*"))
   word = each("Unreleased", "[UNRELEASED]", "(unreleased)")
-  expect not names_version(each("{mark} 1.2 {word}", "{mark} {word} 1.2"), "1.2", format)
-  expect names_version("{mark} 1.2 unreleased-fixes", "1.2", format)
+  expect not names(each("{mark} 1.2 {word}", "{mark} {word} 1.2"), "1.2", format)
+  expect names("{mark} 1.2 unreleased-fixes", "1.2", format)
 }
 
 fn named_on(line: Int) -> Text {
