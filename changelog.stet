@@ -8,6 +8,12 @@ import ./refusal { Dated, Origin, Refusal }
 // The date line is as the changelog has it. README.md lists the forms that it may have.
 pub data Entry { version: Text, date_line: Text }
 
+// The entries, from the top. The first `remaining_count` remain, and the rest are left out as old
+// history.
+pub data Changelog { entries: [Entry], remaining_count: Size } where remaining_count <= entries.size
+
+pub fn Changelog.remaining(self) -> [Entry] { @entries[..@remaining_count] }
+
 pub spec fn Entry.is_readable(self, offset: Offset?) -> Bool {
   read_span(@date_line, offset) succeeds
 }
@@ -120,9 +126,14 @@ pub spec fn Entry.is_future(self, offset: Offset?, now: Moment) -> Bool {
   @is_readable(offset) and @earliest(offset) > now.seconds()
 }
 
-// Whether the first `kept` dates are readable and in order, and no date at all is in the future.
-pub spec fn is_sound(entries: [Entry], kept: Int, offset: Offset?, now: Moment) -> Bool {
-  is_in_order(entries, offset, kept) and every entry in entries { not entry.is_future(offset, now) }
+// Whether the dates that remain are readable and in order.
+pub spec fn Changelog.remains_in_order(self, offset: Offset?) -> Bool {
+  is_in_order(@entries, offset, @remaining_count)
+}
+
+// Whether they are, and no date at all is in the future.
+pub spec fn Changelog.is_sound(self, offset: Offset?, now: Moment) -> Bool {
+  @remains_in_order(offset) and every entry in @entries { not entry.is_future(offset, now) }
 }
 
 // Whether `dated` names the top one of the entries that are in the future.
@@ -133,29 +144,28 @@ pub spec fn is_top_future(dated: Dated, entries: [Entry], offset: Offset?, now: 
     and every i in 0..index { not entries[i].is_future(offset, now) }
 }
 
-// Returns the earliest second of each of the first `kept` entries, or fails if any is unreadable,
-// misplaced or in the future. The rest are old history, which only fails for being in the future.
-pub fn check_dates(entries: [Entry], kept: Size, now: Moment, offset: Offset?) -> List<Dated>
+// Returns the earliest second of each entry that remains, or fails if any is unreadable,
+// misplaced or in the future. Old history only fails for being in the future.
+pub fn check_dates(changelog: Changelog, now: Moment, offset: Offset?) -> List<Dated>
     fails Refusal {
-  proved require kept <= entries.size
-
-  claim succeeds == is_sound(entries, kept, offset, now)
+  claim succeeds == changelog.is_sound(offset, now)
   claim if succeeds {
-    read_dates(entries[..kept], offset) returns dates and result == dates
+    read_dates(changelog.remaining(), offset) returns dates and result == dates
   }
 
-  claim if read_dates(entries[..kept], offset) fails refusal { fails refusal }
-  claim if is_in_order(entries, offset, kept) and not is_sound(entries, kept, offset, now) {
-    fails :in_future(dated) and is_top_future(dated, entries, offset, now)
+  claim if read_dates(changelog.remaining(), offset) fails refusal { fails refusal }
+  claim if changelog.remains_in_order(offset) and not changelog.is_sound(offset, now) {
+    fails :in_future(dated) and is_top_future(dated, changelog.entries, offset, now)
   }
 
-  dates = read_dates(entries[..kept], offset)
+  dates = read_dates(changelog.remaining(), offset)
 
   // An entry may be in the future even if a day alone that's above it isn't.
   for dated in dates { refuse_future(dated, now) }
-  for index in kept..entries.size {
-    span = read_span(entries[index].date_line, offset) catch _ { continue }
-    refuse_future(Dated { origin: :entry(index, entries[index].version), seconds: span.first }, now)
+  for index in changelog.remaining_count..changelog.entries.size {
+    entry = changelog.entries[index]
+    span = read_span(entry.date_line, offset) catch _ { continue }
+    refuse_future(Dated { origin: :entry(index, entry.version), seconds: span.first }, now)
   }
 
   dates
@@ -186,45 +196,43 @@ pub spec fn are_both_for(version: Str?, above: Origin, below: Origin, entries: [
 // The date of a version's entry, and the offset that it was read at if it's a day alone.
 pub data Picked { dated: Dated, day_alone_at: Offset? }
 
-// Checks the changelog, and returns the date of the version's entry if it's among the first `kept`.
+// Checks the changelog, and returns the date of the version's entry if that remains.
 // A version that's none matches no entry.
 pub fn pick_entry(
-  entries: [Entry],
-  kept: Size,
+  changelog: Changelog,
   version: Str?,
   now: Moment,
   offset: Offset? = none,
 ) -> Picked? fails Refusal {
-  proved require kept <= entries.size
-
   claim succeeds
-    == (is_sound(entries, kept, offset, now) and not is_repeated(entries[..kept], version))
+    == (changelog.is_sound(offset, now) and not is_repeated(changelog.remaining(), version))
 
   claim if succeeds {
-    (result is none) == (every entry in entries[..kept] { entry.version != version })
+    (result is none) == (every entry in changelog.remaining() { entry.version != version })
   }
 
   claim if succeeds {
-    every i, entry in entries[..kept] {
+    every i, entry in changelog.remaining() {
       if entry.version == version {
         result is some(picked)
-          and is_entry(picked.dated, entries, offset, i)
+          and is_entry(picked.dated, changelog.entries, offset, i)
           and picked.day_alone_at == if find_day(entry.date_line) is none { none } else { offset }
       }
     }
   }
 
-  claim if read_dates(entries[..kept], offset) fails refusal { fails refusal }
-  claim if is_in_order(entries, offset, kept) and not is_sound(entries, kept, offset, now) {
-    fails :in_future(dated) and is_top_future(dated, entries, offset, now)
+  claim if read_dates(changelog.remaining(), offset) fails refusal { fails refusal }
+  claim if changelog.remains_in_order(offset) and not changelog.is_sound(offset, now) {
+    fails :in_future(dated) and is_top_future(dated, changelog.entries, offset, now)
   }
 
-  claim if is_sound(entries, kept, offset, now) and is_repeated(entries[..kept], version) {
-    fails :repeated_version(above, below) and are_both_for(version, above, below, entries[..kept])
+  claim if changelog.is_sound(offset, now) and is_repeated(changelog.remaining(), version) {
+    fails :repeated_version(above, below)
+      and are_both_for(version, above, below, changelog.remaining())
   }
 
-  dates = check_dates(entries, kept, now, offset)
-  remaining = entries[..kept]
+  dates = check_dates(changelog, now, offset)
+  remaining = changelog.remaining()
   first = try remaining.find_where(entry => entry.version == version)
   if remaining.find_last_where(entry => entry.version == version) is some(last) and last != first {
     fail Refusal.repeated_version(dates[first].origin, dates[last].origin)

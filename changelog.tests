@@ -35,31 +35,32 @@ test "an unreadable date isn't skipped" {
   expect read_dates(entries) fails :unreadable(:entry(1, "1"), :missing_zone)
 }
 
+fn whole(entries: [Entry]) -> Changelog { Changelog { entries, remaining_count: entries.size } }
+
 fn on_day(days: u8) -> Moment { Moment.from_seconds(days * day) }
 
 test "a version's entry is picked wherever it is, by its exact name" {
   entries = [entry("1.10", 9), entry("1.1", 5), entry("1", 2)]
-  expect pick_entry(entries, entries.size, "1.1", on_day(9))?.dated == dated_entry(1, "1.1", 5)
-  expect pick_entry(entries, entries.size, each("v1.1", "1.", ""), on_day(9)) is none
+  expect pick_entry(whole(entries), "1.1", on_day(9))?.dated == dated_entry(1, "1.1", 5)
+  expect pick_entry(whole(entries), each("v1.1", "1.", ""), on_day(9)) is none
 }
 
 test "an entry in the future is refused, whichever version is built" {
   entries = [entry("2", 9), entry("1", 5)]
-  expect pick_entry(entries, entries.size, each("1", "2", "3"), on_day(9) - 1us) fails :in_future(
-    newest
-  ) and newest == dated_entry(0, "2", 9)
+  expect pick_entry(whole(entries), each("1", "2", "3"), on_day(9) - 1us) fails :in_future(newest)
+    and newest == dated_entry(0, "2", 9)
 }
 
 test "a contradiction is reported even if there's a date in the future too" {
   entries = [entry("3", 20), entry("2", 1), entry("1", 2)]
-  expect pick_entry(entries, entries.size, "3", on_day(9)) fails :out_of_order(_, _)
+  expect pick_entry(whole(entries), "3", on_day(9)) fails :out_of_order(_, _)
 }
 
 test "two entries for a version only stop that version" {
   entries = [entry("2", 9), entry("1", 5), entry("1", 2)]
-  expect pick_entry(entries, entries.size, "1", on_day(9)) fails :repeated_version(
+  expect pick_entry(whole(entries), "1", on_day(9)) fails :repeated_version(
     :entry(1, _),
     :entry(2, _),
   )
-  expect pick_entry(entries, entries.size, "2", on_day(9))?.dated == dated_entry(0, "2", 9)
+  expect pick_entry(whole(entries), "2", on_day(9))?.dated == dated_entry(0, "2", 9)
 }

@@ -1,6 +1,6 @@
 // Finds a changelog's old history, which is left out if the caller names where it begins.
 
-import ./changelog { Entry }
+import ./changelog { Changelog, Entry }
 
 // Whether the entry at `start` is the top one for `from`, and no entry from there on is
 // `version`'s.
@@ -14,19 +14,21 @@ pub spec fn is_old_from(entries: [Entry], start: Int, version: Str?, from: Str?)
     }
 }
 
-// Returns how many entries remain, from the top. Old history begins at the top entry for `from`,
-// but nothing is left out if it has an entry for `version`. A name that's none matches no entry.
-pub fn count_remaining(entries: [Entry], version: Str?, from: Str?) -> Size {
-  claim result <= entries.size
+// Old history begins at the top entry for `from`, but nothing is left out if it has an entry for
+// `version`. A name that's none matches no entry.
+pub fn split_history(entries: [Entry], version: Str?, from: Str?) -> Changelog {
+  from entries
+
+  claim result.entries == entries
   claim every start in 0..entries.size {
-    (result == start) == is_old_from(entries, start, version, from)
+    (result.remaining_count == start) == is_old_from(entries, start, version, from)
   }
 
-  name = from else return entries.size
-  start = entries.find_where(entry => entry.version == name) else return entries.size
-  if version is some(built) and entries[start..].any(entry => entry.version == built) {
-    return entries.size
-  }
+  Changelog { entries, remaining_count: find_old_history(entries, version, from) else entries.size }
+}
 
-  start
+fn find_old_history(entries: [Entry], version: Str?, from: Str?) -> Size? {
+  name = try from
+  start = try entries.find_where(entry => entry.version == name)
+  if entries[start..].any(entry => entry.version == version) { none } else { start }
 }

@@ -1,18 +1,18 @@
-// The rules of NOTES.md, proved for any answers that the lookups could give, where the first `kept`
-// entries remain and any others are old history. `resolve` and `resolve_text` are proved to give
-// just these outcomes. The package's users can't import this file.
+// The rules of NOTES.md, proved for any answers that the lookups could give, and any old history.
+// `resolve` and `resolve_text` are proved to give just these outcomes. The package's users can't
+// import this file.
 
 // The line in sourcedate.stet only covers what that file imports, which leaves this one out.
 must be proved
 
 import ./changelog {
-  are_both_for, is_entry, is_first_fault, is_in_order, is_repeated, is_sound, is_top_future,
+  Changelog, are_both_for, is_entry, is_first_fault, is_in_order, is_repeated, is_top_future,
   pick_entry, read_dates,
 }
 import ./dated { date_in, is_readable }
 import ./dates/lines { find_day, has_problem }
 import ./file_times { is_newest }
-import ./old_history { count_remaining }
+import ./old_history { split_history }
 import ./sourcedate { Dated, Entry, FileTime, Offset, Refusal, Resolution, choose_source, resolve }
 
 spec fn has_entry(entries: [Entry], version: Str) -> Bool {
@@ -40,19 +40,18 @@ spec fn are_good_files(files: [FileTime], now: Moment) -> Bool {
 spec fn has_good_dates(
   version: Str,
   now: Moment,
-  entries: [Entry],
-  kept: Size,
+  changelog: Changelog,
   offset: Offset?,
   tag: Text?,
   files: [FileTime],
 ) -> Bool {
-  kept <= entries.size
-    and is_sound(entries, kept, offset, now)
-    and not is_repeated(entries[..kept], version)
+  changelog.is_sound(offset, now)
+    and not is_repeated(changelog.remaining(), version)
     and if tag is some(line) {
-      is_good_tag(line, entries[..kept], offset, version, now)
+      is_good_tag(line, changelog.remaining(), offset, version, now)
     } else {
-      has_entry(entries[..kept], version) or (entries.is_empty() and are_good_files(files, now))
+      has_entry(changelog.remaining(), version)
+        or (changelog.entries.is_empty() and are_good_files(files, now))
     }
 }
 
@@ -86,39 +85,39 @@ spec fn is_true(
   refusal: Refusal,
   version: Str,
   now: Moment,
-  entries: [Entry],
-  kept: Size,
+  changelog: Changelog,
   offset: Offset?,
   tag: Text?,
   files: [FileTime],
 ) -> Bool {
-  are_files_needed = entries.is_empty() and tag is none
-  kept <= entries.size and match refusal {
+  are_files_needed = changelog.entries.is_empty() and tag is none
+  match refusal {
     :unreadable(:entry(_, _), _) | :out_of_order(_, _) =>
-      is_first_fault(refusal, entries[..kept], offset)
+      is_first_fault(refusal, changelog.remaining(), offset)
     :unreadable(:tag, problem) =>
       tag is some(line) and not is_readable(line) and has_problem(line, problem)
     :unreadable(:file(_), _) => false
     :in_future(dated) => dated.seconds > now.seconds()
-      and (is_top_future(dated, entries, offset, now)
+      and (is_top_future(dated, changelog.entries, offset, now)
         or is_tag(dated, tag)
         or (are_files_needed and is_newest(dated, files)))
-    :repeated_version(above, below) => are_both_for(version, above, below, entries[..kept])
+    :repeated_version(above, below) => are_both_for(version, above, below, changelog.remaining())
     :later_than_tag(written, tagged) => written.origin is :entry(index, name)
       and name == version
-      and is_entry(written, entries[..kept], offset, index)
+      and is_entry(written, changelog.remaining(), offset, index)
       and is_tag(tagged, tag)
       and written.seconds > tagged.seconds
     :unlisted_version(asked, top) => asked == version
-      and not has_entry(entries[..kept], version)
+      and not has_entry(changelog.remaining(), version)
       and tag is none
-      and entries.size > 0
+      and changelog.entries.size > 0
       and top is :entry(0, name)
-      and name == entries[0].version
+      and name == changelog.entries[0].version
     :no_source => are_files_needed and files.is_empty()
     :before_1970(dated) => dated.seconds < 0 and match dated.origin {
-      :entry(index, name) => name == version and is_entry(dated, entries[..kept], offset, index)
-      :tag => not has_entry(entries[..kept], version) and is_tag(dated, tag)
+      :entry(index, name) =>
+        name == version and is_entry(dated, changelog.remaining(), offset, index)
+      :tag => not has_entry(changelog.remaining(), version) and is_tag(dated, tag)
       :file(_) => are_files_needed and is_newest(dated, files)
     }
   }
@@ -127,18 +126,15 @@ spec fn is_true(
 pub fn resolve_answers(
   version: Str,
   now: Moment,
-  entries: [Entry],
-  kept: Size,
+  changelog: Changelog,
   offset: Offset?,
   tag: Text?,
   files: [FileTime],
 ) -> Resolution {
-  proved require kept <= entries.size
-
   // A release gets a timestamp exactly when it has a date, and nothing is wrong with those it has.
   claim succeeds
-    == (has_good_dates(version, now, entries, kept, offset, tag, files)
-      and not is_too_early(version, entries[..kept], offset, tag, files))
+    == (has_good_dates(version, now, changelog, offset, tag, files)
+      and not is_too_early(version, changelog.remaining(), offset, tag, files))
 
   // Nothing is stamped later than now, or later than its tag.
   claim if succeeds { result.seconds * 1_000_000 <= now.micros() }
@@ -149,53 +145,53 @@ pub fn resolve_answers(
 
   // Nobody is sent to mend the wrong date, or told of a fault that isn't there.
   claim if fails refusal {
-    is_true(refusal, version, now, entries, kept, offset, tag, files)
+    is_true(refusal, version, now, changelog, offset, tag, files)
   }
 
   // A contradiction reaches the caller as `read_dates` reports it, whatever the other sources say.
-  claim if read_dates(entries[..kept], offset) fails refusal { fails refusal }
+  claim if read_dates(changelog.remaining(), offset) fails refusal { fails refusal }
 
   // Of the other faults, the first in this order is reported.
-  claim if is_in_order(entries, offset, kept) {
-    if not is_sound(entries, kept, offset, now) {
+  claim if changelog.remains_in_order(offset) {
+    if not changelog.is_sound(offset, now) {
       fails :in_future(dated) and dated.origin is :entry(_, _)
-    } else if is_repeated(entries[..kept], version) {
+    } else if is_repeated(changelog.remaining(), version) {
       fails :repeated_version(_, _)
     } else if tag is some(line) {
       if not is_readable(line) {
         fails :unreadable(:tag, _)
       } else if date_in(line) > now.seconds() {
         fails :in_future(dated) and dated.origin is :tag
-      } else if not is_good_tag(line, entries[..kept], offset, version, now) {
+      } else if not is_good_tag(line, changelog.remaining(), offset, version, now) {
         fails :later_than_tag(_, _)
       }
-    } else if entries.size > 0 and not has_entry(entries[..kept], version) {
+    } else if changelog.entries.size > 0 and not has_entry(changelog.remaining(), version) {
       fails :unlisted_version(_, _)
     }
   }
 
   // A date before 1970 is reported after every other fault.
   claim (fails :before_1970(_))
-    == (has_good_dates(version, now, entries, kept, offset, tag, files)
-      and is_too_early(version, entries[..kept], offset, tag, files))
+    == (has_good_dates(version, now, changelog, offset, tag, files)
+      and is_too_early(version, changelog.remaining(), offset, tag, files))
 
   // The record is true, and a source only decides if those above it have no date.
   claim if succeeds {
     match result.decided_by {
-      :entry(index, name) => index < kept
+      :entry(index, name) => index < changelog.remaining_count
         and name == version
-        and entries[index].version == version
-        and result.seconds == entries[index].earliest(offset)
+        and changelog.entries[index].version == version
+        and result.seconds == changelog.entries[index].earliest(offset)
         and if tag is some(line) {
           result.set_aside is [:tag_agreed(seconds), :files_not_needed] and seconds == date_in(line)
         } else {
           result.set_aside is [:no_tag, :files_not_needed]
         }
-      :tag => not has_entry(entries[..kept], version)
+      :tag => not has_entry(changelog.remaining(), version)
         and tag is some(line)
         and result.seconds == date_in(line)
         and result.set_aside is [:no_entry, :files_not_needed]
-      :file(_) => entries.is_empty()
+      :file(_) => changelog.entries.is_empty()
         and tag is none
         and is_newest(Dated { origin: result.decided_by, seconds: result.seconds }, files)
         and result.set_aside is [:no_entry, :no_tag]
@@ -204,7 +200,8 @@ pub fn resolve_answers(
 
   // The record gives the offset exactly when a day alone decided.
   claim if succeeds {
-    if result.decided_by is :entry(index, _) and find_day(entries[index].date_line) is not none {
+    if result.decided_by is :entry(index, _)
+        and find_day(changelog.entries[index].date_line) is not none {
       offset is not none and result.day_alone_at == offset
     } else {
       result.day_alone_at is none
@@ -213,17 +210,17 @@ pub fn resolve_answers(
 
   // The record names the first entry that was left out, exactly when one was.
   claim if succeeds {
-    if kept < entries.size {
+    if changelog.remaining_count < changelog.entries.size {
       result.old_history_from is some(:entry(index, name))
-        and index == kept
-        and name == entries[kept].version
+        and index == changelog.remaining_count
+        and name == changelog.entries[changelog.remaining_count].version
     } else {
       result.old_history_from is none
     }
   }
 
-  entry = pick_entry(entries, kept, version, now, offset)
-  choose_source(version, now, entries, kept, entry, () => tag, () => copy files)
+  entry = pick_entry(changelog, version, now, offset)
+  choose_source(version, now, changelog, entry, () => tag, () => copy files)
 }
 
 // Two builders of a release never get different timestamps or records, however far apart their
@@ -232,16 +229,15 @@ pub proof fn builders_agree(
   version: Str,
   earlier: Moment,
   later: Moment,
-  entries: [Entry],
-  kept: Size,
+  changelog: Changelog,
   offset: Offset?,
   tag: Text?,
   files: [FileTime],
 ) {
-  require kept <= entries.size, earlier <= later
+  require earlier <= later
 
-  claim if resolve_answers(version, earlier, entries, kept, offset, tag, files) returns first {
-    resolve_answers(version, later, entries, kept, offset, tag, files) == first
+  claim if resolve_answers(version, earlier, changelog, offset, tag, files) returns first {
+    resolve_answers(version, later, changelog, offset, tag, files) == first
   }
 }
 
@@ -250,22 +246,21 @@ pub proof fn builders_agree(
 pub proof fn copies_agree(
   version: Str,
   now: Moment,
-  entries: [Entry],
-  kept: Size,
+  changelog: Changelog,
   offset: Offset?,
   tag: Text?,
   files: [FileTime],
   other_files: [FileTime],
 ) {
-  require kept <= entries.size, entries.size > 0
+  require changelog.entries.size > 0
 
-  claim if resolve_answers(version, now, entries, kept, offset, tag, files) returns first {
-    resolve_answers(version, now, entries, kept, offset, tag, other_files) returns second
+  claim if resolve_answers(version, now, changelog, offset, tag, files) returns first {
+    resolve_answers(version, now, changelog, offset, tag, other_files) returns second
       and second == first
   }
 
-  claim if resolve_answers(version, now, entries, kept, offset, tag, files) fails first {
-    resolve_answers(version, now, entries, kept, offset, tag, other_files) fails second
+  claim if resolve_answers(version, now, changelog, offset, tag, files) fails first {
+    resolve_answers(version, now, changelog, offset, tag, other_files) fails second
       and second == first
   }
 }
@@ -275,51 +270,55 @@ pub proof fn copies_agree(
 pub proof fn offsets_agree(
   version: Str,
   now: Moment,
-  entries: [Entry],
-  kept: Size,
+  changelog: Changelog,
   offset: Offset?,
   other_offset: Offset?,
   tag: Text?,
   files: [FileTime],
 ) {
-  require kept <= entries.size
-  require every entry in entries { find_day(entry.date_line) is none }
+  require every entry in changelog.entries { find_day(entry.date_line) is none }
 
-  claim if resolve_answers(version, now, entries, kept, offset, tag, files) returns first {
-    resolve_answers(version, now, entries, kept, other_offset, tag, files) returns second
+  claim if resolve_answers(version, now, changelog, offset, tag, files) returns first {
+    resolve_answers(version, now, changelog, other_offset, tag, files) returns second
       and second == first
   }
 
-  claim if resolve_answers(version, now, entries, kept, offset, tag, files) fails first {
-    resolve_answers(version, now, entries, kept, other_offset, tag, files) fails second
+  claim if resolve_answers(version, now, changelog, offset, tag, files) fails first {
+    resolve_answers(version, now, changelog, other_offset, tag, files) fails second
       and second == first
   }
 
-  prove every entry in entries {
+  prove every entry in changelog.entries {
     entry.is_readable(offset) == entry.is_readable(other_offset)
       and entry.earliest(offset) == entry.earliest(other_offset)
       and entry.latest(offset) == entry.latest(other_offset)
   }
 
   prove every count: Int {
-    is_in_order(entries, offset, count) == is_in_order(entries, other_offset, count)
+    is_in_order(changelog.entries, offset, count)
+      == is_in_order(changelog.entries, other_offset, count)
   }
 
-  prove if read_dates(entries[..kept], offset) fails first {
-    read_dates(entries[..kept], other_offset) fails second and second == first
+  prove if read_dates(changelog.remaining(), offset) fails first {
+    read_dates(changelog.remaining(), other_offset) fails second and second == first
   }
 
-  prove if pick_entry(entries, kept, version, now, offset) returns first {
-    pick_entry(entries, kept, version, now, other_offset) returns second and second == first
+  prove if pick_entry(changelog, version, now, offset) returns first {
+    pick_entry(changelog, version, now, other_offset) returns second and second == first
   }
 }
 
 // Whether the record gives no timestamp that the changelog rules out. The entries above the one
 // that it names as left out aren't contradicted, and no entry at all is in the future.
 pub spec fn is_safe(record: Resolution, entries: [Entry], offset: Offset?, now: Moment) -> Bool {
-  kept = if record.old_history_from is some(:entry(index, _)) { index } else { entries.size }
-  kept <= entries.size
-    and (every below in 0..kept {
+  remaining_count = if record.old_history_from is some(:entry(index, _)) {
+    index
+  } else {
+    entries.size
+  }
+
+  remaining_count <= entries.size
+    and (every below in 0..remaining_count {
       every above in 0..below {
         entries[below].earliest(offset) <= entries[above].latest(offset)
       }
@@ -337,13 +336,13 @@ pub fn resolve_from(
   tag: Text?,
   files: [FileTime],
 ) -> Resolution {
-  spec kept = count_remaining(entries, version, from)
+  spec changelog = split_history(entries, version, from)
 
-  claim if resolve_answers(version, now, entries, kept, offset, tag, files) returns expected {
+  claim if resolve_answers(version, now, changelog, offset, tag, files) returns expected {
     succeeds and result == expected
   }
 
-  claim if resolve_answers(version, now, entries, kept, offset, tag, files) fails expected {
+  claim if resolve_answers(version, now, changelog, offset, tag, files) fails expected {
     fails refusal and refusal == expected
   }
 

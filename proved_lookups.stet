@@ -4,7 +4,7 @@
 
 must be proved
 
-import ./old_history { count_remaining }
+import ./old_history { split_history }
 import ./proved { resolve_answers }
 import ./sourcedate { Entry, FileTime, Format, Offset, Refusal, Resolution, resolve, resolve_text }
 
@@ -54,8 +54,7 @@ pub fn resolve_sources(version: Str, now: Moment, offset: Offset?, from: Str?) -
         and resolve_answers(
           version,
           now,
-          entries,
-          count_remaining(entries, version, from),
+          split_history(entries, version, from),
           offset,
           tag,
           files,
@@ -69,8 +68,7 @@ pub fn resolve_sources(version: Str, now: Moment, offset: Offset?, from: Str?) -
         and resolve_answers(
           version,
           now,
-          entries,
-          count_remaining(entries, version, from),
+          split_history(entries, version, from),
           offset,
           tag,
           files,

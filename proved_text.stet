@@ -2,20 +2,20 @@
 
 must be proved
 
-import ./changelog { check_dates }
+import ./changelog { Changelog, check_dates }
 import ./dates/lines { find_day }
 import ./formats/missed { heading_mark, names_version }
 import ./formats/text { read_entries, split_lines }
 import ./formats/versions { as_version }
-import ./old_history { count_remaining }
+import ./old_history { split_history }
 import ./proved { copies_agree, is_safe, offsets_agree, resolve_answers }
 import ./sourcedate {
   Entry, FileTime, Format, Offset, Refusal, Resolution, TextRefusal, resolve_text,
 }
 
-// How many of a text's entries remain.
-pub spec fn kept_in(entries: [Entry], version: Str, from: Str?) -> Size {
-  count_remaining(entries, as_version(version), as_version(from))
+// A text's entries, with its old history left out.
+pub spec fn changelog_of(entries: [Entry], version: Str, from: Str?) -> Changelog {
+  split_history(entries, as_version(version), as_version(from))
 }
 
 // Whether the version isn't found, and an entry that has none may be its.
@@ -29,34 +29,34 @@ spec fn is_named_by(line: Str, version: Str, format: Format) -> Bool {
 }
 
 // Whether the version has no entry, though a line names it.
-spec fn is_unread(entries: [Entry], version: Str, changelog: Str, format: Format) -> Bool {
+spec fn is_unread(entries: [Entry], version: Str, text: Str, format: Format) -> Bool {
   (every entry in entries { entry.version != version })
-    and any line in split_lines(changelog) { is_named_by(line, version, format) }
+    and any line in split_lines(text) { is_named_by(line, version, format) }
 }
 
 pub fn resolve_text_answers(
   version: Str,
   now: Moment,
-  changelog: Str,
+  text: Str,
   format: Format,
   offset: Offset?,
   from: Str?,
   tag: Text?,
   files: [FileTime],
 ) -> Resolution {
-  claim if read_entries(changelog, format) fails expected {
+  claim if read_entries(text, format) fails expected {
     fails TextRefusal(refusal) and refusal == expected
   }
 
   // No other source stands in for an entry that remains and may be the release's.
-  claim if read_entries(changelog, format) returns entries {
-    kept = kept_in(entries, version, from)
-    if may_be_unversioned(entries[..kept], version) {
-      if check_dates(entries, kept, now, offset) fails expected {
+  claim if read_entries(text, format) returns entries {
+    changelog = changelog_of(entries, version, from)
+    if may_be_unversioned(changelog.remaining(), version) {
+      if check_dates(changelog, now, offset) fails expected {
         fails Refusal(refusal) and refusal == expected
       } else {
         fails TextRefusal.no_version(index)
-          and index < kept
+          and index < changelog.remaining_count
           and entries[index].version.is_empty()
           and every above in 0..index { not entries[above].version.is_empty() }
       }
@@ -64,12 +64,12 @@ pub fn resolve_text_answers(
   }
 
   // Nor for a line that names it, wherever that is.
-  claim if read_entries(changelog, format) returns entries {
-    kept = kept_in(entries, version, from)
-    lines = split_lines(changelog)
-    if not may_be_unversioned(entries[..kept], version)
-        and is_unread(entries, version, changelog, format) {
-      if check_dates(entries, kept, now, offset) fails expected {
+  claim if read_entries(text, format) returns entries {
+    changelog = changelog_of(entries, version, from)
+    lines = split_lines(text)
+    if not may_be_unversioned(changelog.remaining(), version)
+        and is_unread(entries, version, text, format) {
+      if check_dates(changelog, now, offset) fails expected {
         fails Refusal(refusal) and refusal == expected
       } else {
         fails TextRefusal.unread_entry(index)
@@ -81,25 +81,25 @@ pub fn resolve_text_answers(
   }
 
   // Otherwise the outcome is that of its entries, so all the rules in proved.stet hold here too.
-  claim if read_entries(changelog, format) returns entries {
-    kept = kept_in(entries, version, from)
-    if not may_be_unversioned(entries[..kept], version)
-        and not is_unread(entries, version, changelog, format)
-        and resolve_answers(version, now, entries, kept, offset, tag, files) returns expected {
+  claim if read_entries(text, format) returns entries {
+    changelog = changelog_of(entries, version, from)
+    if not may_be_unversioned(changelog.remaining(), version)
+        and not is_unread(entries, version, text, format)
+        and resolve_answers(version, now, changelog, offset, tag, files) returns expected {
       succeeds and result == expected
     }
   }
 
-  claim if read_entries(changelog, format) returns entries {
-    kept = kept_in(entries, version, from)
-    if not may_be_unversioned(entries[..kept], version)
-        and not is_unread(entries, version, changelog, format)
-        and resolve_answers(version, now, entries, kept, offset, tag, files) fails expected {
+  claim if read_entries(text, format) returns entries {
+    changelog = changelog_of(entries, version, from)
+    if not may_be_unversioned(changelog.remaining(), version)
+        and not is_unread(entries, version, text, format)
+        and resolve_answers(version, now, changelog, offset, tag, files) fails expected {
       fails Refusal(refusal) and refusal == expected
     }
   }
 
-  resolve_text(version, now, changelog, format, () => tag, () => copy files, offset, from)
+  resolve_text(version, now, text, format, () => tag, () => copy files, offset, from)
 }
 
 // If the text isn't blank, two copies of the sources get the same timestamp and record, or else the
@@ -107,7 +107,7 @@ pub fn resolve_text_answers(
 pub proof fn text_copies_agree(
   version: Str,
   now: Moment,
-  changelog: Str,
+  text: Str,
   format: Format,
   offset: Offset?,
   from: Str?,
@@ -115,38 +115,36 @@ pub proof fn text_copies_agree(
   files: [FileTime],
   other_files: [FileTime],
 ) {
-  require not changelog.is_blank()
+  require not text.is_blank()
 
   claim if resolve_text_answers(
-    version, now, changelog, format, offset, from, tag, files,
+    version, now, text, format, offset, from, tag, files,
   ) returns first {
-    resolve_text_answers(
-      version, now, changelog, format, offset, from, tag, other_files,
-    ) returns second and second == first
+    resolve_text_answers(version, now, text, format, offset, from, tag, other_files) returns second
+      and second == first
+  }
+
+  claim if resolve_text_answers(version, now, text, format, offset, from, tag, files) fails Refusal(
+    first
+  ) {
+    resolve_text_answers(version, now, text, format, offset, from, tag, other_files) fails Refusal(
+      second
+    ) and second == first
   }
 
   claim if resolve_text_answers(
-    version, now, changelog, format, offset, from, tag, files,
-  ) fails Refusal(first) {
-    resolve_text_answers(
-      version, now, changelog, format, offset, from, tag, other_files,
-    ) fails Refusal(second) and second == first
-  }
-
-  claim if resolve_text_answers(
-    version, now, changelog, format, offset, from, tag, files,
+    version, now, text, format, offset, from, tag, files,
   ) fails TextRefusal(first) {
     resolve_text_answers(
-      version, now, changelog, format, offset, from, tag, other_files,
+      version, now, text, format, offset, from, tag, other_files,
     ) fails TextRefusal(second) and second == first
   }
 
-  if read_entries(changelog, format) returns entries {
+  if read_entries(text, format) returns entries {
     copies_agree(
       version,
       now,
-      entries,
-      kept_in(entries, version, from),
+      changelog_of(entries, version, from),
       offset,
       tag,
       files,
@@ -159,7 +157,7 @@ pub proof fn text_copies_agree(
 pub proof fn text_offsets_agree(
   version: Str,
   now: Moment,
-  changelog: Str,
+  text: Str,
   format: Format,
   offset: Offset?,
   other_offset: Offset?,
@@ -167,40 +165,38 @@ pub proof fn text_offsets_agree(
   tag: Text?,
   files: [FileTime],
 ) {
-  require if read_entries(changelog, format) returns entries {
+  require if read_entries(text, format) returns entries {
     every entry in entries { find_day(entry.date_line) is none }
   }
 
   claim if resolve_text_answers(
-    version, now, changelog, format, offset, from, tag, files,
+    version, now, text, format, offset, from, tag, files,
   ) returns first {
-    resolve_text_answers(
-      version, now, changelog, format, other_offset, from, tag, files,
-    ) returns second and second == first
+    resolve_text_answers(version, now, text, format, other_offset, from, tag, files) returns second
+      and second == first
+  }
+
+  claim if resolve_text_answers(version, now, text, format, offset, from, tag, files) fails Refusal(
+    first
+  ) {
+    resolve_text_answers(version, now, text, format, other_offset, from, tag, files) fails Refusal(
+      second
+    ) and second == first
   }
 
   claim if resolve_text_answers(
-    version, now, changelog, format, offset, from, tag, files,
-  ) fails Refusal(first) {
-    resolve_text_answers(
-      version, now, changelog, format, other_offset, from, tag, files,
-    ) fails Refusal(second) and second == first
-  }
-
-  claim if resolve_text_answers(
-    version, now, changelog, format, offset, from, tag, files,
+    version, now, text, format, offset, from, tag, files,
   ) fails TextRefusal(first) {
     resolve_text_answers(
-      version, now, changelog, format, other_offset, from, tag, files,
+      version, now, text, format, other_offset, from, tag, files,
     ) fails TextRefusal(second) and second == first
   }
 
-  if read_entries(changelog, format) returns entries {
+  if read_entries(text, format) returns entries {
     offsets_agree(
       version,
       now,
-      entries,
-      kept_in(entries, version, from),
+      changelog_of(entries, version, from),
       offset,
       other_offset,
       tag,
@@ -213,7 +209,7 @@ pub proof fn text_offsets_agree(
 pub proof fn text_names_agree(
   version: Str,
   now: Moment,
-  changelog: Str,
+  text: Str,
   format: Format,
   offset: Offset?,
   from: Str?,
@@ -221,9 +217,9 @@ pub proof fn text_names_agree(
   files: [FileTime],
 ) {
   claim if resolve_text_answers(
-    version, now, changelog, format, offset, none, tag, files,
+    version, now, text, format, offset, none, tag, files,
   ) returns first {
-    resolve_text_answers(version, now, changelog, format, offset, from, tag, files) returns second
+    resolve_text_answers(version, now, text, format, offset, from, tag, files) returns second
       and second.seconds == first.seconds
   }
 }
@@ -233,7 +229,7 @@ pub proof fn text_names_agree(
 pub proof fn text_is_safe(
   version: Str,
   now: Moment,
-  changelog: Str,
+  text: Str,
   format: Format,
   offset: Offset?,
   from: Str?,
@@ -241,9 +237,9 @@ pub proof fn text_is_safe(
   files: [FileTime],
 ) {
   claim if resolve_text_answers(
-    version, now, changelog, format, offset, from, tag, files,
+    version, now, text, format, offset, from, tag, files,
   ) returns record {
-    read_entries(changelog, format) returns entries
+    read_entries(text, format) returns entries
       and is_safe(record, entries, offset, now)
       and every i, entry in entries {
         if entry.version == version and not version.is_empty() {
@@ -257,17 +253,17 @@ pub proof fn text_is_safe(
 pub proof fn text_named_is_not_tagged(
   version: Str,
   now: Moment,
-  changelog: Str,
+  text: Str,
   format: Format,
   offset: Offset?,
   from: Str?,
   tag: Text?,
   files: [FileTime],
 ) {
-  require any line in split_lines(changelog) { is_named_by(line, version, format) }
+  require any line in split_lines(text) { is_named_by(line, version, format) }
 
   claim if resolve_text_answers(
-    version, now, changelog, format, offset, from, tag, files,
+    version, now, text, format, offset, from, tag, files,
   ) returns record {
     record.decided_by is not :tag
   }

@@ -6,7 +6,7 @@ must be proved
 must not panic
 must terminate
 
-import ./changelog { Picked, pick_entry }
+import ./changelog { Changelog, Picked, pick_entry }
 import ./dated { read_dated, refuse_future }
 import ./dates/offset as offsets
 import ./dates/problem
@@ -14,7 +14,7 @@ import ./file_times { newest_file }
 import ./formats/missed { refuse_missed_entry }
 import ./formats/text as texts { read_entries }
 import ./formats/versions { as_version }
-import ./old_history { count_remaining }
+import ./old_history { split_history }
 import ./refusal
 import ./resolution
 
@@ -54,9 +54,9 @@ pub fn resolve<E>(
   claim if succeeds { result.seconds >= 0 }
 
   listed = entries()
-  kept = count_remaining(listed, version, old_history_from)
-  entry = pick_entry(listed, kept, version, now, offset)
-  choose_source(version, now, listed, kept, entry, tag_date, files)
+  changelog = split_history(listed, version, old_history_from)
+  entry = pick_entry(changelog, version, now, offset)
+  choose_source(version, now, changelog, entry, tag_date, files)
 }
 
 // Like `resolve`, for the entries in a changelog's text. The files are only asked for if the text
@@ -76,18 +76,20 @@ pub fn resolve_text<E>(
 
   listed = read_entries(text, format)
   name = as_version(version)
-  kept = count_remaining(listed, name, as_version(old_history_from))
-  entry = pick_entry(listed, kept, name, now, offset)
-  if entry is none { refuse_missed_entry(listed[..kept], name, text, format) }
-  choose_source(version, now, listed, kept, entry, tag_date, files)
+  changelog = split_history(listed, name, as_version(old_history_from))
+  entry = pick_entry(changelog, name, now, offset)
+  if entry is none {
+    refuse_missed_entry(changelog.remaining(), name, text, format)
+  }
+
+  choose_source(version, now, changelog, entry, tag_date, files)
 }
 
 // Chooses among the sources, given what `pick_entry` found for the version.
 internal fn choose_source<E>(
   version: Str,
   now: Moment,
-  listed: [Entry],
-  kept: Size,
+  changelog: Changelog,
   entry: Picked?,
   tag_date: readonly fn() -> Text? fails E,
   files: readonly fn() -> List<FileTime> fails E,
@@ -103,7 +105,7 @@ internal fn choose_source<E>(
     (none, some(tagged)) => decided(tagged, [:no_entry, :files_not_needed])
     (none, none) => {
       // The version may be misspelled, and file times differ between copies of the sources.
-      if listed.first() is some(top) {
+      if changelog.entries.first() is some(top) {
         fail Refusal.unlisted_version(version, :entry(0, top.version))
       }
 
@@ -112,7 +114,11 @@ internal fn choose_source<E>(
     }
   }
 
-  if listed.get(kept) is some(first) { record.old_history_from = :entry(kept, first.version) }
+  start = changelog.remaining_count
+  if changelog.entries.get(start) is some(first) {
+    record.old_history_from = :entry(start, first.version)
+  }
+
   record
 }
 
