@@ -1,11 +1,11 @@
-// The rules about the lookups themselves. Those in proved.stet return fixed answers. These ask a
+// Claims about the lookups themselves. Those in proved.stet return fixed answers. These ask a
 // port, so they may fail, or answer differently each time. The package's users can't import this
 // file.
 
 must be proved
 
 import ./old_history { split_history }
-import ./proved { resolve_answers }
+import ./proved { Build, resolve_answers }
 import ./sourcedate { Entry, FileTime, Format, Offset, Refusal, Resolution, resolve, resolve_text }
 
 pub data LookupFailure { code: Int }
@@ -48,31 +48,19 @@ pub fn resolve_sources(version: Str, now: Moment, offset: Offset?, from: Str?) -
     fails LookupFailure { code } and code == failure.code
   }
 
-  // The outcome depends on nothing but the answers, so all the rules in proved.stet hold here too.
+  // The outcome depends on nothing but the answers, so the claims in proved.stet hold here too.
   claim every entries: List<Entry>, tag: Text?, files: List<FileTime> {
-    if were_answers(entries, tag, files)
-        and resolve_answers(
-          version,
-          now,
-          split_history(entries, version, from),
-          offset,
-          tag,
-          files,
-        ) returns expected {
+    build = Build { version, now, offset, tag, files }
+    changelog = split_history(entries, version, from)
+    if were_answers(entries, tag, files) and resolve_answers(build, changelog) returns expected {
       succeeds and result == expected
     }
   }
 
   claim every entries: List<Entry>, tag: Text?, files: List<FileTime> {
-    if were_answers(entries, tag, files)
-        and resolve_answers(
-          version,
-          now,
-          split_history(entries, version, from),
-          offset,
-          tag,
-          files,
-        ) fails expected {
+    build = Build { version, now, offset, tag, files }
+    changelog = split_history(entries, version, from)
+    if were_answers(entries, tag, files) and resolve_answers(build, changelog) fails expected {
       fails Refusal(refusal) and refusal == expected
     }
   }
