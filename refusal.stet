@@ -27,7 +27,8 @@ pub type Refusal =
 
 // The further reasons that only a changelog's text can give.
 pub type TextRefusal =
-  // The Markdown fence on the line with this index, which is 0 at the top, is never closed.
+  // The Markdown fence on the line with this index, which is 0 at the top, isn't closed in time. It
+  // may be closed too late, as after the end of its list's item, or not at all.
   | unclosed_fence(Size)
   // The text isn't blank, so it's probably in another format.
   | no_entries

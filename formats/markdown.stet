@@ -2,13 +2,17 @@
 
 import ../changelog { Entry }
 import ../refusal { TextRefusal }
-import ./fences { Blocks, Fence }
+import ./fences { Blocks, Fence, section_mark }
 import ./versions { missing_version }
 
 const spaces = ascii_set(" \t")
 
 spec fn blocks_above(lines: [Str], at: Int) -> Blocks {
-  if 0 < at <= lines.size { blocks_above(lines, at - 1).after(lines[at - 1]) } else { Blocks() }
+  if 0 < at <= lines.size {
+    blocks_above(lines, at - 1).after(lines[at - 1], at - 1)
+  } else {
+    Blocks()
+  }
 }
 
 // The fence that's still open above the line at `at`.
@@ -24,8 +28,7 @@ spec fn unfenced(lines: [Str], at: Int) -> [Str] {
 spec fn is_left_open(lines: [Str], opened: Int) -> Bool {
   any end in 0..=lines.size {
     lasts(lines, opened, end)
-      and (end == lines.size
-        or (fence_above(lines, end) is some(fence) and fence.is_cut_off_by(lines[end])))
+      and (end == lines.size or blocks_above(lines, end).is_cut_off_by(lines[end]))
   }
 }
 
@@ -42,9 +45,8 @@ pub fn markdown_entries(lines: [Str]) -> List<Entry> fails TextRefusal {
   }
 
   claim succeeds
-    == (fence_above(lines, lines.size) is none and every at, line in lines {
-      not (fence_above(lines, at) is some(fence) and fence.is_cut_off_by(line))
-    })
+    == (fence_above(lines, lines.size) is none
+      and every at, line in lines { not blocks_above(lines, at).is_cut_off_by(line) })
 
   // No entry is hidden by a block that opened in a list's item.
   claim if succeeds {
@@ -60,32 +62,29 @@ pub fn markdown_entries(lines: [Str]) -> List<Entry> fails TextRefusal {
     fails :unclosed_fence(opened) and is_left_open(lines, opened)
   }
 
-  var entries = List<Entry>(), blocks = Blocks(), opened_at: Size = 0
+  var entries = List<Entry>(), blocks = Blocks()
   for index, line in lines {
     invariant identical(blocks, blocks_above(lines, index))
-    invariant blocks.fence is none or lasts(lines, opened_at, index)
+    invariant if blocks.fence is some(fence) { lasts(lines, fence.line_index, index) }
     invariant entries == unfenced(lines, index).filter_map(markdown_entry)
-    invariant every at in 0..index {
-      not (fence_above(lines, at) is some(fence) and fence.is_cut_off_by(lines[at]))
-    }
+    invariant every at in 0..index { not blocks_above(lines, at).is_cut_off_by(lines[at]) }
 
     if blocks.fence is some(fence) {
-      if fence.is_cut_off_by(line) { break }
-    } else {
-      if markdown_entry(line) is some(entry) { entries.push(entry) }
-      opened_at = index
+      if blocks.is_cut_off_by(line) { fail TextRefusal.unclosed_fence(fence.line_index) }
+    } else if markdown_entry(line) is some(entry) {
+      entries.push(entry)
     }
 
-    blocks = blocks.after(line)
+    blocks = blocks.after(line, index)
   }
 
-  if blocks.fence is not none { fail TextRefusal.unclosed_fence(opened_at) }
+  if blocks.fence is some(fence) { fail TextRefusal.unclosed_fence(fence.line_index) }
   entries
 }
 
 // Returns none if the line isn't a heading, or is one that's left out.
 fn markdown_entry(line: Str) -> Entry? {
-  heading = without_link((try line.strip_prefix("## ")).trim())
+  heading = without_link((try line.strip_prefix(section_mark)).trim())
   (name, rest) = cut_word(heading)
   if not name.bytes.any(c => c.is_digit()) { return none }
 
