@@ -1,9 +1,47 @@
 // Splits a Debian changelog into entries.
 
 import ../changelog { Entry }
-import ./versions { missing_version }
+import ./versions { Version, as_version, missing_version }
 
-spec fn is_heading(line: Str) -> Bool { heading_version(line) is not none }
+type LineKind =
+  // "name (version) suite; urgency=low", with no indent.
+  | heading(Version)
+  // A heading whose version is empty or can't be read. If it were skipped, an entry above it that
+  // has no trailer would get the next one's date.
+  | damaged_heading
+  // " -- Name <address>  DATE"
+  | trailer
+  // A comment, an entry's text or any other line.
+  | skipped
+
+fn kind_of(line: Str) -> LineKind {
+  if line.starts_with(" -- ") { return :trailer }
+
+  first = line.get(0) else return :skipped
+  is_comment = first == '#' or line.starts_with("/*")
+  if first.is_space() or is_comment { return :skipped }
+
+  if bracketed_version(line) is some(written) {
+    version = as_version(written) else return :damaged_heading
+    return :heading(version)
+  }
+
+  if has_urgency_after_digit(line) { :damaged_heading } else { :skipped }
+}
+
+// Returns what's in the brackets of "name (version) suite;".
+fn bracketed_version(line: Str) -> Str? {
+  (_, rest) = line.cut(' ')
+  (version, suites) = (try rest?.strip_prefix("(")).cut(')')
+  if (try suites).has(';') { version } else { none }
+}
+
+fn has_urgency_after_digit(line: Str) -> Bool {
+  (before, urgency) = line.cut_text("urgency=")
+  urgency is not none and before.bytes.any(c => c.is_digit())
+}
+
+spec fn is_heading(line: Str) -> Bool { kind_of(line) is :heading(_) | :damaged_heading }
 
 spec fn is_trailer(line: Str) -> Bool { line.starts_with(" -- ") }
 
@@ -26,9 +64,10 @@ spec fn count_above(lines: [Str], at: Int) -> Int {
 // no other heading or trailer comes between them.
 spec fn holds_line(entries: [Entry], lines: [Str], at: Int) -> Bool {
   count = count_above(lines, at)
-  if heading_version(lines[at]) is some(version) {
+  if is_heading(lines[at]) {
     count < entries.size
-      and entries[count].version == version
+      and entries[count].version
+        == (if kind_of(lines[at]) is :heading(version) { version } else { "" })
       and (not is_open(lines, at) or entries[count - 1].date_line.is_empty())
   } else if not is_trailer(lines[at]) {
     true
@@ -49,44 +88,24 @@ spec fn are_entries_of(entries: [Entry], lines: [Str], count: Int) -> Bool {
     and is_open(lines, count) == (entries.last() is some(last) and last.date_line.is_empty())
 }
 
-// An entry runs from a heading, "name (version) suite; urgency=low", to a " -- " trailer. One that
-// lacks either is kept, so that its date is still checked or its lack of one is reported.
+// An entry runs from a heading to a trailer. One that lacks either is kept, so that its date is
+// still checked or its lack of one is reported.
 pub fn debian_entries(lines: [Str]) -> List<Entry> {
   claim are_entries_of(result, lines, lines.size)
 
   var entries = List<Entry>()
   for line in lines {
-    if heading_version(line) is some(version) {
-      entries.push(Entry { version, date_line: "" })
-    } else if line.starts_with(" -- ") {
-      if edit entries.last() is some(entry) and entry.date_line.is_empty() {
+    match kind_of(line) {
+      :heading(version) => entries.push(Entry { version, date_line: "" })
+      :damaged_heading => entries.push(Entry { version: missing_version, date_line: "" })
+      :trailer => if edit entries.last() is some(entry) and entry.date_line.is_empty() {
         entry.date_line = line
       } else {
         entries.push(Entry { version: missing_version, date_line: line })
       }
+      :skipped => {}
     }
   }
 
   entries
-}
-
-// Returns an empty version for a heading that's damaged, and none for any other line.
-fn heading_version(line: Str) -> Str? {
-  if (try line.get(0)).is_space() or is_comment(line) { return none }
-  if readable_version(line) is some(version) { return version }
-  if is_damaged_heading(line) { "" } else { none }
-}
-
-fn is_comment(line: Str) -> Bool { line.starts_with("#") or line.starts_with("/*") }
-
-fn readable_version(line: Str) -> Str? {
-  (_, rest) = line.cut(' ')
-  (version, suites) = (try rest?.strip_prefix("(")).cut(')')
-  if (try suites).has(';') { version } else { none }
-}
-
-// If such a line were skipped, an entry above it that has no trailer would get the next one's date.
-fn is_damaged_heading(line: Str) -> Bool {
-  (before, urgency) = line.cut_text("urgency=")
-  urgency is not none and before.bytes.any(c => c.is_digit())
 }
