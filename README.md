@@ -189,7 +189,7 @@ For any entries, whether you made them or they were found in your text, and with
 - Builders whose clocks differ never get different timestamps or records. The files' times change nothing if there are any entries, and the offset changes nothing if no entry is a day alone.
 - Old history is left out just as described, and hides no future date that can be read. A release that resolves without it gets the same timestamp with any name for it.
 - Apart from a day alone, a date line is accepted exactly when it's in one of the forms, with a real day, time and zone, and it then gives that instant. Only the 28 abbreviations in dates/zones.stet are accepted, and the months' names are those in Stet's std.
-- A time in one of the forms is never taken for a day alone, and is refused for its zone if it has none or an ambiguous one. A line that fits no form is never blamed on an unknown or ambiguous zone, or on there being no such date.
+- A time in one of the forms is never taken for a day alone, and is refused for its zone if it has none or an ambiguous one. A line whose day or time fits no form is never blamed on an unknown or ambiguous zone, or on there being no such date.
 - With an offset, an entry that's just a day in the calendar stands for the 24 hours from its midnight.
 
 For any text:

@@ -12,7 +12,11 @@ pub data Entry { version: Text, date_line: Text }
 // history.
 pub data Changelog { entries: [Entry], remaining_count: Size } where remaining_count <= entries.size
 
-pub fn Changelog.remaining(self) -> [Entry] { @entries[..@remaining_count] }
+pub fn Changelog.remaining(self) -> [Entry] {
+  claim result.size == @remaining_count and every i, entry in result { entry == @entries[i] }
+
+  @entries[..@remaining_count]
+}
 
 pub spec fn Entry.is_readable(self, offset: Offset?) -> Bool {
   read_span(@date_line, offset) succeeds
