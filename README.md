@@ -28,7 +28,7 @@ From the project's top folder, build the command and ask it for the timestamp of
 
 The first line of the answer goes to the log, and is the record of how the timestamp was chosen. `tmp/demo --help` lists the other options, and the format is `debian` unless you give another.
 
-To do the same in your own program, add the package with `stet add PATH/TO/THIS/FOLDER acme/sourcedate`, under any scope you like. This program reads that changelog from CHANGELOG.md, and also checks the entry against the release's tag:
+To do the same in your own program, add the package with `stet add PATH/TO/THIS/FOLDER acme/sourcedate`, under any scope you like. This program reads that changelog from CHANGELOG.md, and also checks the entry against the release's tag. Save it as src/main.stet, let it read the file with `stet needs src/main.stet --fix`, and start it with `stet run src/main.stet`.
 
 ```stet
 import io
